@@ -1,0 +1,49 @@
+// Amounts of money, as people write them.
+
+pub type Pence = Int where it >= 0
+
+// The sign that a file writes beside its amounts, if any.
+pub table Currency | sign: Str {
+  unmarked         | ""
+  pound            | "£"
+  dollar           | "$"
+  euro             | "€"
+}
+
+pub fn Currency.format(self, amount: Pence) -> Text {
+  "{@sign}{(amount / 100).with_commas()}.{(amount % 100).zero_pad(2)}"
+}
+
+// Reads an amount such as "12", "£1,234.50" or "12,5 €".
+pub fn parse(text: Str) -> (Pence, Currency)? {
+  for currency in Currency.all {
+    if currency is :unmarked { continue }
+    if (text.strip_prefix(currency.sign) else text.strip_suffix(currency.sign)) is some(number) {
+      return (try parse_number(number.trim()), currency)
+    }
+  }
+
+  (try parse_number(text), :unmarked)
+}
+
+// A comma is a decimal comma if one or two digits follow it, and otherwise it marks thousands.
+fn parse_number(text: Str) -> Pence? {
+  has_decimal_comma = text.cut_last(',').1 is some(tail) and tail.size <= 2
+  (whole, fraction) = if has_decimal_comma { text.cut_last(',') } else { text.cut_last('.') }
+  pounds = try parse_grouped(whole, if has_decimal_comma { '.' } else { ',' })
+  digits = fraction else "00"
+  if not (1 <= digits.size <= 2) { return none }
+  pennies = try digits.pad_end(2, '0').parse_digits(10)
+  Pence.of(try (try pounds.checked_mul(100)).checked_add(pennies))
+}
+
+// Reads a whole number, which may have `mark` between its thousands.
+fn parse_grouped(text: Str, mark: Ascii) -> Int? {
+  groups = text.split(mark).list()
+  if groups.size > 1 {
+    if not (1 <= groups[0].size <= 3) or groups[0].starts_with("0") { return none }
+    if groups[1..].any(group => group.size != 3) { return none }
+  }
+
+  groups.join("").parse_digits(10)
+}
