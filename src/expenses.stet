@@ -1,0 +1,175 @@
+// Reads a CSV of expenses as a party.
+import csv
+import unicode
+import ./money { Currency, Pence }
+import ./party { Bill, Party, Person }
+
+pub data Problem { line: Int, message: Text }
+
+// The headings that each column may have. Messages use the first.
+table Column | headings: Str {
+  what       | "what|item|description|bill"
+  amount     | "amount|cost|price"
+  payer      | "paid by|payer|who paid"
+  sharers    | "shared by|sharers|who shared|split between"
+}
+
+fn Column.heading(self) -> Str { @headings.cut('|').0 }
+
+// A bill as it's written. It can't be split until the whole file has said who "everyone" is.
+data Entry { what: Text, amount: Pence, payer: Person, sharers: Sharers }
+type Sharers = everyone | only(List<Person>)
+
+// What the rows have said so far.
+type Tally {
+  names: List<Text> = [],
+  people_by_key: Map<Text, Person> = Map(),
+  currency: Currency = :unmarked,
+  total: Pence = 0,
+  entries: List<Entry> = [],
+}
+
+pub fn read(text: Str) -> Party {
+  tally = read_rows(text) catch csv.ParseError(e) {
+    fail Problem { line: e.line, message: "{e.kind.message()}" }
+  }
+
+  tally.split_bills()
+}
+
+fn read_rows(text: Str) -> Tally {
+  var rows = csv.named_reader(text, csv.guess_separator(text)), tally = Tally {}
+  what = find_column(rows.names, :what)
+  amount = find_column(rows.names, :amount)
+  payer = find_column(rows.names, :payer)
+  sharers = find_column(rows.names, :sharers)
+  while rows.next() {
+    cells = rows.row.map(cell => tidy(cell))
+    if cells.all(cell => cell.is_empty()) { continue }
+    line = rows.line
+    if cells[what].is_empty() {
+      fail Problem { line, message: "the bill doesn't say what it was" }
+    }
+
+    entry = Entry {
+      what: cells[what],
+      amount: tally.read_amount(cells[amount], line),
+      payer: tally.read_payer(cells[payer], line),
+      sharers: tally.read_sharers(rows.row[sharers], line),
+    }
+
+    tally.entries.push(entry)
+  }
+
+  if tally.entries.is_empty() {
+    fail Problem { line: 1, message: "no bills follow the header" }
+  }
+
+  tally
+}
+
+fn find_column(header: [Text], column: Column) -> Size {
+  var found = List<Size>()
+  for at, heading in header {
+    if column.headings.split('|').has(tidy(heading.replace("_", " ")).lower_ascii()) {
+      found.push(at)
+    }
+  }
+
+  [at] = found else fail Problem {
+    line: 1,
+    message: "the header needs exactly one '{column.heading()}' column",
+  }
+
+  at
+}
+
+// Puts the text on one line, with single spaces between its words.
+fn tidy(text: Str) -> Text { unicode.words(text).join(" ") }
+
+fn Tally.read_amount(edit self, cell: Str, line: Int) -> Pence {
+  (amount, currency) = money.parse(cell)
+    else fail Problem { line, message: "'{cell}' isn't an amount such as 12.50" }
+
+  if @currency is :unmarked { @currency = currency }
+  if currency is not :unmarked and currency != @currency {
+    fail Problem {
+      line,
+      message: "this bill is in {currency.sign}, but an earlier one is in {@currency.sign}",
+    }
+  }
+
+  // No balance can be larger than the total, so this keeps every later sum from overflowing.
+  @total = @total.checked_add(amount)
+    else fail Problem { line, message: "the bills add up to more than can be counted" }
+
+  amount
+}
+
+const name_separators = ascii_set(";,|\n")
+
+fn names_in(cell: Str) -> List<Text> {
+  cell.split_in(name_separators).map(name => tidy(name)).filter(name => not name.is_empty())
+}
+
+fn means_everyone(name: Str) -> Bool { name.lower_ascii() is "everyone" | "everybody" | "all" }
+
+fn Tally.read_payer(edit self, cell: Str, line: Int) -> Person {
+  names = names_in(cell)
+  if names.size != 1 or means_everyone(names[0]) {
+    fail Problem { line, message: "a bill needs exactly one payer" }
+  }
+
+  @person_named(names[0])
+}
+
+fn Tally.read_sharers(edit self, cell: Str, line: Int) -> Sharers {
+  names = names_in(cell)
+  var people = List<Person>()
+  for name in names {
+    if means_everyone(name) { continue }
+    person = @person_named(name)
+    if people.has(person) {
+      fail Problem { line, message: "'{name}' shares this bill twice" }
+    }
+
+    people.push(person)
+  }
+
+  if names.is_empty() or names.any(name => means_everyone(name)) {
+    :everyone
+  } else {
+    :only(people)
+  }
+}
+
+// Finds a person however their name is capitalised, and adds them if they're new.
+fn Tally.person_named(edit self, name: Str) -> Person {
+  key = unicode.name_key(name)
+  if @people_by_key.get(key) is some(person) { return person }
+  @people_by_key[key] = @names.size
+  @names.push(name)
+  @names.size - 1
+}
+
+// Odd pennies go to the sharers who have had the fewest so far, so that they don't pile up on one.
+fn Tally.split_bills(self) -> Party {
+  everyone = List.filled_by(@names.size, person => Person(person))
+  var party = Party.new(@names, @currency), odd_pennies = List.filled(@names.size, 0)
+  for entry in @entries {
+    sharers = match entry.sharers {
+      :everyone => everyone
+      :only(people) => people
+    }
+
+    in_turn = sharers.sorted_by(person => odd_pennies[person])
+    bill = Bill.split(entry.what, entry.amount, entry.payer, in_turn)
+    for share in bill.shares {
+      odd_pennies[share.person] += share.amount - bill.amount / sharers.size
+    }
+
+    party.add(bill)
+  }
+
+  party
+}
