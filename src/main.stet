@@ -3,12 +3,14 @@ import cli
 import io
 import system
 import ./expenses
+import ./invent
 import ./party { Party }
 import ./settle { Repayment }
 
 // Works out who should pay whom back.
 data Options {
-  file: cli.FileOrDash,  // a CSV with the columns what, amount, paid by and shared by
+  file: cli.FileOrDash?,  // a CSV of what, amount, paid by and shared by (default: invent a party)
+  seed: Int?,             // invent the same party again
 }
 
 Options is cli.Cli { file as "FILE" }
@@ -26,6 +28,12 @@ fn read_party(file: cli.FileOrDash) -> Party {
   }
 }
 
+fn invent_party(chosen_seed: Int?) -> Party {
+  seed = chosen_seed else Random.below(1_000_000)
+  io.print_error("This party is invented. To meet it again, use --seed {seed}")
+  invent.party(seed)
+}
+
 fn list_repayments(party: Party, repayments: [Repayment]) {
   if repayments.is_empty() { io.print_error("Everyone is square already.") }
   for each in repayments {
@@ -35,7 +43,7 @@ fn list_repayments(party: Party, repayments: [Repayment]) {
 }
 
 fn run(options: Options) {
-  party = read_party(options.file)
+  party = if options.file is some(file) { read_party(file) } else { invent_party(options.seed) }
   list_repayments(party, settle.repayments(party))
 }
 

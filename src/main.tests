@@ -32,3 +32,12 @@ test "a mistake is reported, with an exit code" with scenarios {
       == CommandResult { exit_code: 2, stderr: "underground: \"x\": no such file or folder\n" }
   })
 }
+
+test "with no file it invents a party, which its seed brings back" with scenarios {
+  with_tool(() => {
+    first = run_command("")
+    expect first.exit_code == 0 and first.stderr.contains(" pays ")
+    seed = first.stderr.lines()[0].cut_last(' ').1 else panic("the first line ends with the seed")
+    expect run_command("--seed {seed}") == first
+  })
+}
