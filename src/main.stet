@@ -1,19 +1,22 @@
-// The command: reads a CSV of expenses, and lists the repayments.
+// The command: reads a CSV of expenses, draws it, and lists the repayments.
 import cli
 import io
 import system
 import ./expenses
 import ./invent
 import ./party { Party }
+import ./picture
 import ./settle { Repayment }
 
-// Works out who should pay whom back.
+// Draws shared expenses as a chalk forest in SVG, and works out who should pay whom back.
 data Options {
   file: cli.FileOrDash?,  // a CSV of what, amount, paid by and shared by (default: invent a party)
-  seed: Int?,             // invent the same party again
+  out: cli.File?,  // save the picture here (default: print it)
+  title: Text = "Settling Up Underground",  // the heading on the slate
+  seed: Int?,  // choose the invented party and the scenery
 }
 
-Options is cli.Cli { file as "FILE" }
+Options is cli.Cli { file as "FILE", out as "-o --out" }
 
 data Failure { exit_code: u8, message: Text }
 
@@ -28,8 +31,7 @@ fn read_party(file: cli.FileOrDash) -> Party {
   }
 }
 
-fn invent_party(chosen_seed: Int?) -> Party {
-  seed = chosen_seed else Random.below(1_000_000)
+fn invent_party(seed: Int) -> Party {
   io.print_error("This party is invented. To meet it again, use --seed {seed}")
   invent.party(seed)
 }
@@ -42,9 +44,31 @@ fn list_repayments(party: Party, repayments: [Repayment]) {
   }
 }
 
+fn refuse_to_overwrite_input(options: Options) {
+  some(input) = options.file?.path() else return
+  out = options.out else return
+  is_same = io.is_same_file(input, out.path()) catch e {
+    fail Failure { exit_code: 2, message: "{e}" }
+  }
+
+  if is_same {
+    fail Failure { exit_code: 2, message: "the picture would overwrite the expenses" }
+  }
+}
+
 fn run(options: Options) {
-  party = if options.file is some(file) { read_party(file) } else { invent_party(options.seed) }
-  list_repayments(party, settle.repayments(party))
+  refuse_to_overwrite_input(options)
+
+  // A file always gives the same picture, but each invented party is a new one.
+  seed = options.seed else if options.file is none { Random.below(1_000_000) } else { 0 }
+  party = if options.file is some(file) { read_party(file) } else { invent_party(seed) }
+  repayments = settle.repayments(party)
+  svg = picture.draw(party, options.title, seed)
+  io.save_or_print(options.out?.path(), add => add(svg)) catch e {
+    fail Failure { exit_code: 3, message: "the picture wasn't written: {e}" }
+  }
+
+  list_repayments(party, repayments)
 }
 
 fn main() -> u8 {

@@ -41,3 +41,22 @@ test "with no file it invents a party, which its seed brings back" with scenario
     expect run_command("--seed {seed}") == first
   })
 }
+
+test "the picture is printed or saved, and is the same each time" with scenarios {
+  with_tool(() => {
+    printed = run_command("picnic.csv --title Picnic").stdout
+    expect printed.starts_with("<svg ") and printed.ends_with("</svg>\n")
+    expect printed.contains("aria-label='Picnic 3 friends, 2 bills, £35.00 in all'")
+    expect run_command("picnic.csv --title Picnic -o picnic.svg")
+      == CommandResult { stderr: picnic_repayments }
+    expect scenarios.read_file("picnic.svg") == printed
+  })
+}
+
+test "the picture never replaces the expenses, and a failed save is reported" with scenarios {
+  with_tool(() => {
+    expect run_command("picnic.csv -o ./picnic.csv").exit_code == 2
+    expect scenarios.read_file("picnic.csv") == picnic
+    expect run_command("picnic.csv -o nowhere/picnic.svg").exit_code == 3
+  })
+}

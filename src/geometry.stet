@@ -1,0 +1,57 @@
+// Points, boxes and curves, in pixels. As in SVG, y grows downward.
+
+pub data Point { x: F64, y: F64 }
+
+pub fn point(x: F64, y: F64) -> Point { Point { x, y } }
+pub fn polar(radius: F64, angle: F64) -> Point { point(radius * angle.cos(), radius * angle.sin()) }
+
+pub fn Point.shifted(self, dx: F64, dy: F64) -> Point { point(@x + dx, @y + dy) }
+pub fn Point.plus(self, other: Point) -> Point { @shifted(other.x, other.y) }
+pub fn Point.minus(self, other: Point) -> Point { @shifted(-other.x, -other.y) }
+pub fn Point.times(self, factor: F64) -> Point { point(@x * factor, @y * factor) }
+pub fn Point.length(self) -> F64 { (@x * @x + @y * @y).sqrt() }
+pub fn Point.distance(self, other: Point) -> F64 { @minus(other).length() }
+
+pub fn Point.towards(self, other: Point, part: F64) -> Point {
+  @plus(other.minus(self).times(part))
+}
+
+pub data Rect { left: F64, top: F64, right: F64, bottom: F64 }
+
+pub fn Rect.around(centre: Point, width: F64, height: F64) -> Rect {
+  Rect {
+    left: centre.x - width / 2.0,
+    top: centre.y - height / 2.0,
+    right: centre.x + width / 2.0,
+    bottom: centre.y + height / 2.0,
+  }
+}
+
+pub fn Rect.width(self) -> F64 { @right - @left }
+pub fn Rect.height(self) -> F64 { @bottom - @top }
+pub fn Rect.centre(self) -> Point { point((@left + @right) / 2.0, (@top + @bottom) / 2.0) }
+
+pub fn Rect.grown(self, margin: F64) -> Rect {
+  Rect {
+    left: @left - margin,
+    top: @top - margin,
+    right: @right + margin,
+    bottom: @bottom + margin,
+  }
+}
+
+pub fn Rect.holds(self, at: Point) -> Bool { @left <= at.x <= @right and @top <= at.y <= @bottom }
+
+pub fn Rect.overlaps(self, other: Rect) -> Bool {
+  @left < other.right and other.left < @right and @top < other.bottom and other.top < @bottom
+}
+
+// The number of steps that cover a length, with none longer than `step`.
+pub fn steps_in(length: F64, step: F64) -> Int {
+  max((length / step).ceil().to_int() else panic("a length in the picture is finite"), 1)
+}
+
+// Follows a curve from 0 to 1, including both ends.
+pub fn sample(steps: Int, curve: fn(F64) -> Point) -> List<Point> {
+  List.filled_by(steps + 1, step => curve(F64(step) / F64(steps)))
+}
