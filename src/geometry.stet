@@ -52,6 +52,39 @@ pub fn steps_in(length: F64, step: F64) -> Int {
 }
 
 // Follows a curve from 0 to 1, including both ends.
-pub fn sample(steps: Int, curve: fn(F64) -> Point) -> List<Point> {
-  List.filled_by(steps + 1, step => curve(F64(step) / F64(steps)))
+pub fn sample(steps: Int, position: fn(F64) -> Point) -> List<Point> {
+  List.filled_by(steps + 1, step => position(F64(step) / F64(steps)))
+}
+
+pub fn bounds_of(points: [Point]) -> Rect {
+  var bounds = Rect.around(points[0], 0.0, 0.0)
+  for at in points {
+    bounds = Rect {
+      left: min(bounds.left, at.x),
+      top: min(bounds.top, at.y),
+      right: max(bounds.right, at.x),
+      bottom: max(bounds.bottom, at.y),
+    }
+  }
+
+  bounds
+}
+
+// The area inside an outline that ends where it starts.
+pub fn area_of(outline: [Point]) -> F64 {
+  var twice = 0.0
+  for at in 1..outline.size {
+    twice += outline[at - 1].x * outline[at].y - outline[at].x * outline[at - 1].y
+  }
+
+  twice.abs() / 2.0
+}
+
+// A cubic Bézier curve.
+pub fn curve(start: Point, pull: Point, push: Point, end: Point) -> List<Point> {
+  length = start.distance(pull) + pull.distance(push) + push.distance(end)
+  sample(steps_in(length, 9.0), t => {
+    middle = pull.towards(push, t)
+    start.towards(pull, t).towards(middle, t).towards(middle.towards(push.towards(end, t), t), t)
+  })
 }

@@ -17,6 +17,7 @@ pub fn document(edit rng: Rng, area: Rect, title: Str, marks: [Html]) -> Text {
     <title>{title}</title>
     <defs>{grain(edit rng)}
     <radialGradient id='dust'><stop stop-color='#dfe8e4' stop-opacity='.055'/><stop offset='1' stop-color='#dfe8e4' stop-opacity='0'/></radialGradient>
+    <radialGradient id='glow'><stop stop-color='#ffd98a' stop-opacity='.42'/><stop offset='.4' stop-color='#ffd98a' stop-opacity='.13'/><stop offset='1' stop-color='#ffd98a' stop-opacity='0'/></radialGradient>
     </defs>
     <path d='{outline(outer)}' fill='{chalk.slate}'/>
     {smudges(edit rng, area)}{marks}
