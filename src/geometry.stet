@@ -88,3 +88,27 @@ pub fn curve(start: Point, pull: Point, push: Point, end: Point) -> List<Point> 
     start.towards(pull, t).towards(middle, t).towards(middle.towards(push.towards(end, t), t), t)
   })
 }
+
+// A straight line with enough points along it to be bent smoothly later.
+pub fn straight(start: Point, end: Point) -> List<Point> {
+  sample(steps_in(start.distance(end), 18.0), t => start.towards(end, t))
+}
+
+// Joins paths, each of which starts where the one before it ends.
+pub fn chain(paths: [List<Point>]) -> List<Point> {
+  var joined = List<Point>()
+  for path in paths {
+    for at in path {
+      if joined.last() is some(last) and last.distance(at) < 0.5 { continue }
+      joined.push(at)
+    }
+  }
+
+  joined
+}
+
+// The direction from one point to another, with a length of 1.
+pub fn heading(from: Point, to: Point) -> Point { to.minus(from).times(1.0 / from.distance(to)) }
+
+// Turns a direction by a right angle.
+pub fn Point.across(self) -> Point { point(-@y, @x) }

@@ -20,13 +20,13 @@ pub fn draw(party: Party, title: Str, seed: Int) -> Text {
     marks.push(name.draw(tree.colour))
   }
 
-  words = heading(party, title)
+  words = caption(party, title)
   marks.push(words.at(point(x / 2.0, top - words.height)).draw(chalk.white))
   area = Rect { left: 0.0, top: top - 2.0 * words.height, right: x, bottom: 0.0 }
   slate.document(edit rng, area.grown(40.0), title, marks)
 }
 
-fn heading(party: Party, title: Str) -> Label {
+fn caption(party: Party, title: Str) -> Label {
   friends = party.names.size.with_noun("friend", "friends")
   bills = party.bills.size.with_noun("bill", "bills")
   summary = "{friends}, {bills}, {party.currency.format(party.total())} in all"

@@ -6,9 +6,9 @@ fn scale_for(amounts: [Pence]) -> Scale {
   Scale.fitting(party, settle.repayments(party))
 }
 
-expect scale_for([10_000]).exact_pixels(10_000) == "36.0000"
-expect scale_for([10_000]).exact_pixels(1) == "0.0036"
-expect scale_for([1]).exact_pixels(1) == "36"
+expect scale_for([10_000]).exact_pixels(10_000) == "44.0000"
+expect scale_for([10_000]).exact_pixels(1) == "0.0044"
+expect scale_for([1]).exact_pixels(1) == "44"
 expect scale_for([0]).exact_pixels(0) == "0"
 
 test "the scale grows to show a small share, but only so far" {
