@@ -112,3 +112,41 @@ pub fn heading(from: Point, to: Point) -> Point { to.minus(from).times(1.0 / fro
 
 // Turns a direction by a right angle.
 pub fn Point.across(self) -> Point { point(-@y, @x) }
+
+// A place on a path, and the way that the path is going there.
+pub data Station { at: Point, along: Point }
+
+// Places at even distances along a path, starting half a step in.
+pub fn stations(path: [Point], step: F64) -> List<Station> {
+  var found = List<Station>(), ahead = step / 2.0
+  for at in 1..path.size {
+    length = path[at - 1].distance(path[at])
+    while ahead < length {
+      along = heading(path[at - 1], path[at])
+      found.push(Station { at: path[at - 1].plus(along.times(ahead)), along })
+      ahead += step
+    }
+
+    ahead -= length
+  }
+
+  found
+}
+
+pub fn Station.offset(self, forward: F64, sideways: F64) -> Point {
+  @at.plus(@along.times(forward)).plus(@along.across().times(sideways))
+}
+
+// The outline of a path whose width changes evenly from one end to the other.
+pub fn tapered(path: [Point], start_width: F64, end_width: F64) -> List<Point> {
+  var left = List<Point>(), right = List<Point>()
+  for at, spot in path {
+    width = start_width + (end_width - start_width) * F64(at) / F64(path.size - 1)
+    half =
+      heading(path[max(at - 1, 0)], path[min(at + 1, path.size - 1)]).across().times(width / 2.0)
+    left.push(spot.plus(half))
+    right.push(spot.minus(half))
+  }
+
+  left + right.reversed() + [left[0]]
+}

@@ -63,7 +63,7 @@ fn run(options: Options) {
   seed = options.seed else if options.file is none { Random.below(1_000_000) } else { 0 }
   party = if options.file is some(file) { read_party(file) } else { invent_party(seed) }
   repayments = settle.repayments(party)
-  svg = picture.draw(party, options.title, seed)
+  svg = picture.draw(party, repayments, options.title, seed)
   io.save_or_print(options.out?.path(), add => add(svg)) catch e {
     fail Failure { exit_code: 3, message: "the picture wasn't written: {e}" }
   }

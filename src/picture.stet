@@ -3,27 +3,39 @@ import markup
 import random
 import ./chalk
 import ./geometry { Rect, point }
-import ./grove
+import ./layout { Layout }
 import ./lettering { Label, wrap }
 import ./party { Party }
+import ./settle { Repayment }
 import ./slate
 import ./tree_art
+import ./underground_art
 
-pub fn draw(party: Party, title: Str, seed: Int) -> Text {
-  var rng = random.new(seed), marks = List<Html>(), x = 0.0, top = 0.0
-  for tree in grove.plant(party) {
-    foot = point(x + tree.half_width() + 30.0, 0.0)
-    x = foot.x + tree.half_width() + 30.0
-    name = tree.label.at(tree.label_centre(foot))
-    top = min(top, name.bounds().top)
-    marks.append(tree_art.draw(edit rng, tree, foot))
-    marks.push(name.draw(tree.colour))
+const margin = 60.0
+
+pub fn draw(party: Party, repayments: [Repayment], title: Str, seed: Int) -> Text {
+  layout = Layout.new(party, repayments)
+  forest = layout.bounds()
+  middle = forest.centre().x
+  words = caption(party, title)
+  heading = words.at(point(middle, forest.top - 20.0 - words.height / 2.0))
+  half_width = max(forest.width(), words.width) / 2.0 + margin
+  area = Rect {
+    left: middle - half_width,
+    top: heading.bounds().top - 30.0,
+    right: middle + half_width,
+    bottom: forest.bottom + margin,
   }
 
-  words = caption(party, title)
-  marks.push(words.at(point(x / 2.0, top - words.height)).draw(chalk.white))
-  area = Rect { left: 0.0, top: top - 2.0 * words.height, right: x, bottom: 0.0 }
-  slate.document(edit rng, area.grown(40.0), title, marks)
+  var rng = random.new(seed), marks = List<Html>()
+  marks.append(underground_art.draw(edit rng, party, layout))
+  for stand in layout.stands {
+    marks.append(tree_art.draw(edit rng, stand.tree, stand.foot))
+    marks.push(stand.name.draw(stand.tree.colour))
+  }
+
+  marks.push(heading.draw(chalk.white))
+  slate.document(edit rng, area, title, marks)
 }
 
 fn caption(party: Party, title: Str) -> Label {

@@ -27,7 +27,11 @@ pub fn Scale.fitting(party: Party, repayments: [Repayment]) -> Scale {
     places += 1
   }
 
-  Scale { units: per_penny.floor().to_int(1, 100) else panic("it has two digits"), places }
+  // The nudge stops a float's 43.999… from being rounded down.
+  Scale {
+    units: (per_penny + 1e-12).floor().to_int(1, 100) else panic("it has two digits"),
+    places,
+  }
 }
 
 fn Scale.thickness(self, amount: Pence) -> i128 {

@@ -62,7 +62,7 @@ pub fn Plan.new(
 
     track = bundles.add(column_of[bill.payer], gap, scale.pixels(bill.amount))
     label =
-      Label.new(wrap(bill.what, 28.0, 140.0) + wrap(currency.format(bill.amount), 28.0, 220.0))
+      Label.new(wrap(bill.what, 31.0, 156.0) + wrap(currency.format(bill.amount), 31.0, 300.0))
     seats.push(Seat {
       what: bill.what,
       label,
@@ -151,7 +151,7 @@ fn Seat.footprint(self) -> List<(Int, F64, F64)> {
     }
   }
 
-  needs + [(@gap, @radii.y + slack(@radii.x) + 46.0 + 0.6 * @feed.track.width, below)]
+  needs + [(@gap, @radii.y + slack(@radii.x) + 54.0 + 0.7 * @feed.track.width, below)]
 }
 
 fn spread(fan: [Strand], position: Int) -> F64 {

@@ -1,0 +1,75 @@
+// Reads the finished SVG back, to check that the money in it is the money in the file.
+import ./expenses
+import ./invent
+import ./settle
+
+data Stroke { tooltip: Text, colour: Text, width: F64, path: Text }
+
+fn text_between(line: Str, before: Str, after: Str) -> Text {
+  (line.cut_text(before).1 else panic("the line has that part")).cut_text(after).0
+}
+
+fn money_strokes(svg: Str) -> List<Stroke> {
+  svg.lines().filter(line => line.contains("class='money'")).map(line => Stroke {
+    tooltip: text_between(line, "<title>", "</title>"),
+    colour: text_between(line, " stroke='", "'"),
+    width: text_between(line, " stroke-width='", "'").to_float() else panic("a width is a number"),
+    path: text_between(line, " d='", "'"),
+  })
+}
+
+fn svg_of(party: Party) -> Text { draw(party, settle.repayments(party), "Test", 0) }
+
+fn svg_of_rows(rows: Str) -> Text {
+  svg_of(expenses.read("what,amount,paid by,shared by\n{rows}"))
+}
+
+test "each thread is drawn where it was laid, in its payer's colour, and all on one scale" {
+  party = invent.party(each(0..5))
+  layout = Layout.new(party, settle.repayments(party))
+  strokes = money_strokes(svg_of(party))
+  var per_penny = List<F64>()
+  for at, bill in party.bills {
+    truffle = layout.truffles[at]
+    payer = layout.stands.first_where(stand => stand.tree.person == bill.payer)
+      else panic("they have a tree")
+    expect strokes.count(stroke => stroke.tooltip.starts_with("{bill.what}: "))
+      == 1 + bill.shares.size
+    for thread in [truffle.feed] + truffle.shares {
+      stroke = strokes.first_where(stroke => stroke.path == chalk.path_data(thread.path))
+        else panic("it's drawn")
+      expect stroke.colour == payer.tree.colour
+      per_penny.push(stroke.width / F64(thread.amount))
+    }
+  }
+
+  expect per_penny.all(each => (each / per_penny[0] - 1.0).abs() < 1e-12)
+}
+
+test "whatever enters a truffle leaves it" {
+  strokes = money_strokes(svg_of_rows("Cheese,10,Ann,Ann;Bob;Cy"))
+    .filter(each => each.tooltip.starts_with("Cheese"))
+  expect strokes.map(each => (each.tooltip, each.width)).sorted_by(each => each.0) == [
+    ("Cheese: Ann had 3.34", 14.696),
+    ("Cheese: Ann paid 10.00", 44.0),
+    ("Cheese: Bob had 3.33", 14.652),
+    ("Cheese: Cy had 3.33", 14.652),
+  ]
+}
+
+test "a thread that's too thin to see keeps its thickness, and gets a trail of dots" {
+  svg = svg_of_rows("Villa,6000,Ann,Ann\nSweet,0.01,Bob,Bob")
+  expect money_strokes(svg)
+      .filter(each => each.tooltip.starts_with("Sweet"))
+      .map(each => each.width)
+    == [0.0001, 0.0001]
+  expect svg.count("class='trail'") == 2
+}
+
+test "names and bills can't add markup" {
+  svg = svg_of_rows("<script>x</script>,1,<b>'Ann',&Bob\u{1}")
+  expect not svg.contains("<script")
+    and not svg.contains("<b>")
+    and not svg.contains("&Bob")
+    and not svg.contains("\u{1}")
+}
