@@ -150,3 +150,9 @@ pub fn tapered(path: [Point], start_width: F64, end_width: F64) -> List<Point> {
 
   left + right.reversed() + [left[0]]
 }
+
+// The point at this angle on a curve between a circle (`squareness` 2) and the square around it.
+pub fn superellipse(angle: F64, squareness: F64) -> Point {
+  unit = polar(1.0, angle)
+  unit.times((unit.x.abs().pow(squareness) + unit.y.abs().pow(squareness)).pow(-1.0 / squareness))
+}

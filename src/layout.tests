@@ -156,7 +156,7 @@ type Headcount = Int where 1 <= it <= 8
 
 // Each bit of `sharers` is one person. If it names nobody, everyone shares.
 data Purchase { what: Wording, amount: u32, payer: u8, sharers: u8 }
-type Purchases = List<Purchase> where 1 <= it.size <= 12
+type Purchases = List<Purchase> where 1 <= it.size <= 18
 
 fn party_of(people: Int, name: Wording, purchases: [Purchase]) -> Party {
   everyone = List.filled_by(people, person => Person(person))
@@ -188,6 +188,20 @@ test "a crowd is readable" {
   purchases =
     List.filled_by(3, at => Purchase { what: :usual, amount: 9000, payer: u8(at * 7), sharers: 0 })
   expect_readable(party_of(40, :usual, purchases))
+}
+
+test "a long holiday is laid in beds, so that no thread is very long" {
+  party = party_of(5, :usual, List.filled_by(41, at => Purchase {
+    what: :usual,
+    amount: u32(500 + 90 * at),
+    payer: u8(at),
+    sharers: u8(at * 5),
+  }))
+
+  expect_readable(party)
+  layout = Layout.new(party, settle.repayments(party))
+  expect layout.knots.count(knot => knot.person == 0) >= 5
+  expect bands(layout).all(each => geometry.bounds_of(each.path).height() < 2200.0)
 }
 
 test "the checks notice a crossed label and a tangle" {

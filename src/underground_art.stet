@@ -3,8 +3,8 @@ import markup
 import math { pi, tau }
 import random { Rng }
 import ./chalk { between }
-import ./geometry { Point, polar, sample, stations, tapered }
-import ./layout { Layout, Stand }
+import ./geometry { Point, sample, stations, tapered }
+import ./layout { Knot, Layout, Stand }
 import ./party { Party }
 import ./thread_art { Flow }
 import ./tree_art { bark }
@@ -26,6 +26,10 @@ pub fn draw(edit rng: Rng, party: Party, layout: Layout) -> List<Html> {
   }
 
   for root in layout.roots { marks.push(root_tip(root.path, root.width)) }
+  for each in layout.knots {
+    marks.append(knot(edit rng, each, layout.colour(each.person)))
+  }
+
   marks
 }
 
@@ -44,6 +48,20 @@ fn taproot(edit rng: Rng, stand: Stand) -> List<Html> {
     chalk.fill(outline, bark, 0.14),
     chalk.line(outline, bark, 1.3, 0.5),
     chalk.stroke(rings, bark, 1.2, 0.45),
+  ]
+}
+
+fn knot(edit rng: Rng, each: Knot, colour: Str) -> List<Html> {
+  bounds = each.bounds()
+  outline = sample(72, t => {
+    unit = geometry.superellipse(t * tau, 4.5)
+    bounds.centre().shifted(unit.x * bounds.width() / 2.0, unit.y * bounds.height() / 2.0)
+  })
+
+  [
+    chalk.fill(outline, chalk.slate),
+    chalk.sketch(edit rng, outline, bark, 2.2),
+    each.label.draw(colour),
   ]
 }
 
@@ -94,10 +112,9 @@ fn body(edit rng: Rng, truffle: Truffle, colour: Str) -> List<Html> {
 
 // The point on a truffle's rim at this angle, moved outward by `swell`.
 fn rim(truffle: Truffle, angle: F64, swell: F64) -> Point {
-  unit = polar(1.0, angle)
-  reach = (unit.x.abs().pow(squareness) + unit.y.abs().pow(squareness)).pow(-1.0 / squareness)
+  unit = geometry.superellipse(angle, squareness)
   truffle.label.centre.shifted(
-    unit.x * reach * (truffle.radii.x + swell),
-    unit.y * reach * (truffle.radii.y + swell),
+    unit.x * (truffle.radii.x + swell),
+    unit.y * (truffle.radii.y + swell),
   )
 }
