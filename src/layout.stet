@@ -1,4 +1,5 @@
 // Decides where everything that carries meaning goes. The ground is at y = 0.
+import ./cords { Cord }
 import ./geometry { Point, Rect, point, straight }
 import ./grove { Tree }
 import ./lettering { Label, PlacedLabel, wrap }
@@ -24,6 +25,7 @@ pub data Layout {
   roots: List<Root> = [],
   knots: List<Knot> = [],
   truffles: List<Truffle> = [],  // one for each bill, in order
+  cords: List<Cord> = [],
 }
 
 // With more bills than this in one bed, its bundles of threads would be too wide and long to
@@ -45,12 +47,20 @@ pub fn Layout.new(party: Party, repayments: [Repayment]) -> Layout {
   })
 
   names = trees.map(tree => Label.new(wrap(party.names[tree.person], 34.0, 170.0)))
+  cord_plan = cords.Plan.new(party, repayments, column_of, column_count, scale)
+  balances = party.balances()
+  verdicts = List.filled_by(trees.size, column => {
+    Label.new(
+      names[column].lines + wrap(verdict(party, balances[trees[column].person]), 26.0, 230.0)
+    )
+  })
 
   var columns: List<F64> = [0.0]
   for gap in 0..column_count - 1 {
     var spacing = trees[gap..].first_items(2).sum(tree => tree.half_width()) + 70.0
     for plan in plans { spacing = max(spacing, plan.spacing(gap)) }
-    columns.push(columns[gap] + spacing)
+    knots = verdicts[gap..].first_items(2).sum(label => label.width / 2.0 + knot_padding) + 40.0
+    columns.push(columns[gap] + max(max(spacing, knots), cord_plan.spacing(gap)))
   }
 
   var layout = Layout { scale, stands: [], column_of }, depth = 0.0
@@ -62,6 +72,11 @@ pub fn Layout.new(party: Party, repayments: [Repayment]) -> Layout {
     depth = bed.bottom()
   }
 
+  depth = layout.tie_knots(trees, verdicts, columns, depth)
+  var deepest = Bed.new(columns, cord_plan.bundles, depth)
+  layout.cords = cord_plan.hang(edit deepest)
+  layout.roots.append(roots_of(deepest, trees))
+
   for column, tree in trees {
     taproot = swayed(straight(point(columns[column], 0.0), point(columns[column], depth)))
     name = tree.label.at(tree.label_centre(taproot[0]))
@@ -69,6 +84,17 @@ pub fn Layout.new(party: Party, repayments: [Repayment]) -> Layout {
   }
 
   layout
+}
+
+fn verdict(party: Party, balance: Int) -> Text {
+  amount = party.currency.format(balance.abs())
+  if balance == 0 {
+    "is square"
+  } else if balance < 0 {
+    "owes {amount}"
+  } else {
+    "is owed {amount}"
+  }
 }
 
 const knot_padding = 14.0
@@ -83,7 +109,7 @@ fn Layout.tie_knots(edit self, trees: [Tree], labels: [Label], columns: [F64], d
     width = max(width, label.width)
   }
 
-  bottom = depth + slack(width / 2.0) + height + 2.0 * knot_padding + 10.0
+  bottom = depth + slack(point(width / 2.0, height / 2.0)).y + height + 2.0 * knot_padding + 10.0
   for column, label in labels {
     centre = point(columns[column], bottom - knot_padding - label.height / 2.0)
     @knots.push(Knot { person: trees[column].person, label: label.at(sway(centre)) })
@@ -106,6 +132,7 @@ pub fn Layout.labels(self) -> List<PlacedLabel> {
   @stands.map(stand => stand.name)
     + @truffles.map(truffle => truffle.label)
     + @knots.map(knot => knot.label)
+    + @cords.map(cord => cord.label)
 }
 
 // The smallest box around it all.
@@ -122,6 +149,7 @@ pub fn Layout.bounds(self) -> Rect {
     ])
   }
 
+  for cord in @cords { points.extend(cord.path) }
   for label in @labels() {
     bounds = label.bounds()
     points.extend([point(bounds.left, bounds.top), point(bounds.right, bounds.bottom)])

@@ -12,10 +12,15 @@ fn band(layout: Layout, thread: Thread) -> Band {
   Band { path: thread.path, width: layout.scale.pixels(thread.amount) }
 }
 
+// A cord counts as being as wide as its sugar cubes.
 fn bands(layout: Layout) -> List<Band> {
   layout.truffles.flat_map(
     truffle => ([truffle.feed] + truffle.shares).map(each => band(layout, each))
   )
+    + layout.cords.map(cord => Band {
+      path: cord.path,
+      width: 2.0 * cords.cube_radius(layout.scale.pixels(cord.repayment.amount)),
+    })
 }
 
 // Two convex shapes are apart if their shadows are apart along one of their edges' directions.
@@ -137,9 +142,21 @@ fn expect_right_ends(party: Party, layout: Layout) {
   }
 }
 
+fn expect_right_cords(repayments: [Repayment], layout: Layout) {
+  expect layout.cords.size == repayments.size
+  for repayment in repayments {
+    cord = layout.cords.first_where(cord => cord.repayment == repayment) else panic("it has a cord")
+    expect is_root_tip(layout, repayment.from, cord.path[0])
+    expect is_root_tip(layout, repayment.to, cord.path[cord.path.size - 1])
+    top = geometry.bounds_of(cord.path).top
+    expect layout.truffles.all(truffle => body(truffle).bottom < top)
+  }
+}
+
 fn expect_readable(party: Party) {
   layout = Layout.new(party, settle.repayments(party))
   expect_right_ends(party, layout)
+  expect_right_cords(settle.repayments(party), layout)
   expect_clear_labels(layout)
   expect_no_tangles(layout)
 }
@@ -182,6 +199,27 @@ test "any party is readable" (people: Headcount, name: Wording, purchases: Purch
 }
 
 test "an invented party is readable" { expect_readable(invent.party(each(0..30))) }
+
+test "a cord keeps clear of a very tall label" {
+  expect_readable(party_of(7, :long, [
+    Purchase { what: :unbroken, amount: 2, payer: 0, sharers: 48 },
+  ]))
+}
+
+test "the thickest cord keeps clear of its label" {
+  // Each extra bill moves the cord to a different part of the sway.
+  free = List.filled(each(0..24), Purchase { what: :short, amount: 0, payer: 0, sharers: 0 })
+  expect_readable(
+    party_of(
+      4,
+      :short,
+      free + [
+        Purchase { what: :short, amount: 2, payer: 3, sharers: 4 },
+        Purchase { what: :long, amount: 2, payer: 3, sharers: 4 },
+      ],
+    )
+  )
+}
 
 test "a crowd is readable" {
   set_time_limit(120s)

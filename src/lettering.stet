@@ -3,7 +3,7 @@
 import markup
 import unicode
 import ./chalk { number }
-import ./geometry { Point, Rect }
+import ./geometry { Point, Rect, point }
 
 // A line of glyphs.txt has a character, its width and its SVG path. In those units, capitals run
 // from 0 down to 14, and a line of writing from -5 to 19.
@@ -91,6 +91,10 @@ pub fn Label.new(take lines: List<Line>) -> Label {
   Label { lines, width, height }
 }
 
+pub fn Label.radii(self) -> Point { point(@width / 2.0, @height / 2.0) }
+
+pub fn Label.text(self) -> Text { @lines.map(line => line.text).join(" ") }
+
 pub data PlacedLabel { label: Label, centre: Point }
 
 pub fn Label.at(self, centre: Point) -> PlacedLabel { PlacedLabel { label: self, centre } }
@@ -104,8 +108,7 @@ pub fn PlacedLabel.draw(self, colour: Str) -> Html {
     top += line.size
   }
 
-  words = @label.lines.map(line => line.text).join(" ")
-  "<g role='img' aria-label='{words}'>{parts}</g>\n"
+  "<g role='img' aria-label='{@label.text()}'>{parts}</g>\n"
 }
 
 fn Line.draw(self, left: F64, top: F64, colour: Str) -> Html {

@@ -1,5 +1,3 @@
-import ./geometry { point }
-
 fn wrapped(text: Str) -> List<Text> { wrap(text, 24.0, 100.0).map(line => line.text) }
 
 fn drawn(text: Str) -> Text {

@@ -2,6 +2,7 @@
 import markup
 import random
 import ./chalk
+import ./cord_art
 import ./geometry { Rect, point }
 import ./layout { Layout }
 import ./lettering { Label, wrap }
@@ -28,6 +29,7 @@ pub fn draw(party: Party, repayments: [Repayment], title: Str, seed: Int) -> Tex
   }
 
   var rng = random.new(seed), marks = List<Html>()
+  marks.append(cord_art.draw(edit rng, layout.cords, layout.scale))
   marks.append(underground_art.draw(edit rng, party, layout))
   for stand in layout.stands {
     marks.append(tree_art.draw(edit rng, stand.tree, stand.foot))

@@ -43,6 +43,12 @@ test "each thread is drawn where it was laid, in its payer's colour, and all on 
     }
   }
 
+  for cord in layout.cords {
+    stroke = strokes.first_where(stroke => stroke.path == chalk.path_data(cord.path))
+      else panic("it's drawn")
+    per_penny.push(stroke.width / F64(cord.repayment.amount))
+  }
+
   expect per_penny.all(each => (each / per_penny[0] - 1.0).abs() < 1e-12)
 }
 
@@ -72,4 +78,18 @@ test "names and bills can't add markup" {
     and not svg.contains("<b>")
     and not svg.contains("&Bob")
     and not svg.contains("\u{1}")
+}
+
+test "the labels say who paid, who owes and who pays whom" {
+  svg = svg_of_rows("Cheese,£30,Ann,Ann;Bob\nTea,£2,Cy,Cy")
+  words = each(
+    "Ann paid £30.00",
+    "Bob paid £0.00",
+    "Cheese £30.00",
+    "Ann is owed £15.00",
+    "Bob owes £15.00",
+    "Cy is square",
+    "Bob pays Ann £15.00",
+  )
+  expect svg.count("aria-label='{words}'") == 1
 }

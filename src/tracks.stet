@@ -18,14 +18,20 @@ pub fn sway(at: Point) -> Point {
 
 pub fn swayed(path: [Point]) -> List<Point> { path.map(at => sway(at)) }
 
-// Labels and truffles aren't bent. This is how far a thread may sway toward one of them, at
-// `distance` from its centre.
-pub fn slack(distance: F64) -> F64 { min(0.2 * distance, 2.0 * sway_reach) }
+// Labels and truffles aren't bent, so they need a margin. Returns how far, across and down, a
+// thread may sway toward one that reaches `radii` from its centre. The factors come from sway's
+// steepest slopes, allowing for a shift in one direction along a slope in the other.
+pub fn slack(radii: Point) -> Point {
+  point(
+    min(0.08 * radii.x + 0.2 * radii.y, 2.0 * sway_reach),
+    min(0.16 * radii.x + 0.08 * radii.y, 2.0 * sway_reach),
+  )
+}
 
 // The room that a thread takes beside its neighbours, which sway can squeeze a little.
 pub fn pitch(width: F64) -> F64 { width * 1.1 + 8.0 }
 
-// `offset` is from the taproot, and is negative on its left.
+// `offset` is from the taproot, and is negative on its left. `width` is that of its thread.
 pub data Track { column: Size, offset: F64, width: F64 }
 
 pub fn Track.side(self) -> F64 {
@@ -48,11 +54,12 @@ pub fn Bundles.new(columns: Size) -> Bundles {
 }
 
 // Adds a track outside the others, on the side that faces `gap`. So add the deepest first.
-pub fn Bundles.add(edit self, column: Size, gap: Size, width: F64) -> Track {
+// `room` is its width with anything that's strung on it.
+pub fn Bundles.add(edit self, column: Size, gap: Size, width: F64, room: F64) -> Track {
   is_left = gap < column
   edit reach = if is_left { @left[column] } else { @right[column] }
-  middle = reach + pitch(width) / 2.0
-  reach += pitch(width)
+  middle = reach + pitch(room) / 2.0
+  reach += pitch(room)
   track = Track { column, offset: if is_left { -middle } else { middle }, width }
   @tracks.push(track)
   track
@@ -86,6 +93,11 @@ pub fn Bed.new(columns: [F64], bundles: Bundles, top: F64) -> Bed {
 }
 
 pub fn Bed.bottom(self) -> F64 { @floor.max() else panic("there's always a gap") }
+
+// The middle of the room between a gap's tracks.
+pub fn Bed.middle(self, gap: Size) -> F64 {
+  (@columns[gap] + @bundles.right[gap] + @columns[gap + 1] - @bundles.left[gap + 1]) / 2.0
+}
 
 // Where a track meets its root. Outer roots are shallower.
 pub fn Bed.tip(self, track: Track) -> Point {

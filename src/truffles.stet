@@ -52,7 +52,8 @@ pub fn Plan.new(
     gap = choose_gap(bill, column_of, columns, seats.last()?.gap)
     var fans: List<List<Strand>> = [[], []]
     for share in bill.shares.sorted_by(share => (column_of[share.person] - gap).abs()) {
-      track = bundles.add(column_of[share.person], gap, scale.pixels(share.amount))
+      width = scale.pixels(share.amount)
+      track = bundles.add(column_of[share.person], gap, width, room: width)
       fans[if track.column <= gap { 0 } else { 1 }].push(Strand {
         person: share.person,
         amount: share.amount,
@@ -60,7 +61,8 @@ pub fn Plan.new(
       })
     }
 
-    track = bundles.add(column_of[bill.payer], gap, scale.pixels(bill.amount))
+    feed_width = scale.pixels(bill.amount)
+    track = bundles.add(column_of[bill.payer], gap, feed_width, room: feed_width)
     label =
       Label.new(wrap(bill.what, 31.0, 156.0) + wrap(currency.format(bill.amount), 31.0, 300.0))
     seats.push(Seat {
@@ -101,7 +103,7 @@ fn radii(label: Label, fan_height: F64, feed_width: F64) -> Point {
 }
 
 // How far from a truffle's centre the tracks have to stay.
-fn Seat.half_room(self) -> F64 { @radii.x + 40.0 + slack(@radii.y) }
+fn Seat.half_room(self) -> F64 { @radii.x + 36.0 + slack(@radii).x }
 
 // How far apart the columns on each side of a gap have to be.
 pub fn Plan.spacing(self, gap: Size) -> F64 {
@@ -140,7 +142,7 @@ const fan_spread = 34.0
 
 // Each gap that the bill reaches into, with the room it needs above and below the truffle's centre.
 fn Seat.footprint(self) -> List<(Int, F64, F64)> {
-  var needs = List<(Int, F64, F64)>(), below = @radii.y + slack(@radii.x) + 10.0
+  var needs = List<(Int, F64, F64)>(), below = @radii.y + slack(@radii).y + 10.0
   for fan in @fans {
     farthest = fan.last() else continue
     half = fan_height(fan) / 2.0
@@ -151,7 +153,7 @@ fn Seat.footprint(self) -> List<(Int, F64, F64)> {
     }
   }
 
-  needs + [(@gap, @radii.y + slack(@radii.x) + 54.0 + 0.7 * @feed.track.width, below)]
+  needs + [(@gap, @radii.y + slack(@radii).y + 54.0 + 0.7 * @feed.track.width, below)]
 }
 
 fn spread(fan: [Strand], position: Int) -> F64 {
