@@ -14,8 +14,8 @@ pub data Tree {
   label: Label,
 }
 
-const smallest_crown = pi * 52.0 * 52.0
-const largest_crown = pi * 160.0 * 160.0
+const smallest_crown = pi * 62.0 * 62.0
+const largest_crown = pi * 180.0 * 180.0
 
 // Returns the trees from left to right. The biggest spenders stand in the middle, which keeps the
 // thickest threads short.
@@ -59,7 +59,7 @@ fn colour(rank: Size) -> Text {
 fn crown(species: Species, area: F64) -> List<Point> {
   shape = silhouette(species)
   factor = (area / area_of(shape)).sqrt()
-  trunk_height = 48.0 + area.sqrt() * 0.16
+  trunk_height = 58.0 + area.sqrt() * 0.16
   bottom = bounds_of(shape).bottom
   shape.map(at => point(at.x * factor, (at.y - bottom) * factor - trunk_height))
 }
@@ -67,7 +67,7 @@ fn crown(species: Species, area: F64) -> List<Point> {
 fn silhouette(species: Species) -> List<Point> {
   match species {
     :oak => cloud(13, 0.15, 1.3)
-    :birch => cloud(11, 0.12, 0.72)
+    :birch => cloud(11, 0.12, 0.8)
     :apple => cloud(9, 0.13, 1.08)
     :maple => closed(
       sample(120, t => geometry.polar(1.0 - 0.2 * (t * pi * 15.0).sin().abs(), t * tau - pi / 2.0))

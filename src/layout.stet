@@ -57,7 +57,7 @@ pub fn Layout.new(party: Party, repayments: [Repayment]) -> Layout {
 
   var columns: List<F64> = [0.0]
   for gap in 0..column_count - 1 {
-    var spacing = trees[gap..].first_items(2).sum(tree => tree.half_width()) + 70.0
+    var spacing = trees[gap..].first_items(2).sum(tree => tree.half_width()) + 90.0
     for plan in plans { spacing = max(spacing, plan.spacing(gap)) }
     knots = verdicts[gap..].first_items(2).sum(label => label.width / 2.0 + knot_padding) + 40.0
     columns.push(columns[gap] + max(max(spacing, knots), cord_plan.spacing(gap)))

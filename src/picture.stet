@@ -2,17 +2,19 @@
 import markup
 import random
 import ./chalk
+import ./clearings { Clearings }
 import ./cord_art
 import ./geometry { Rect, point }
 import ./layout { Layout }
 import ./lettering { Label, wrap }
+import ./night_art
 import ./party { Party }
 import ./settle { Repayment }
 import ./slate
 import ./tree_art
 import ./underground_art
 
-const margin = 60.0
+const margin = 80.0
 
 pub fn draw(party: Party, repayments: [Repayment], title: Str, seed: Int) -> Text {
   layout = Layout.new(party, repayments)
@@ -29,6 +31,10 @@ pub fn draw(party: Party, repayments: [Repayment], title: Str, seed: Int) -> Tex
   }
 
   var rng = random.new(seed), marks = List<Html>()
+  var clearings = Clearings.around(layout)
+  clearings.occupy(heading.bounds().grown(12.0))
+  marks.append(night_art.lanterns(edit rng, edit clearings, area, layout.stands))
+  marks.append(night_art.sky(edit rng, edit clearings, area))
   marks.append(cord_art.draw(edit rng, layout.cords, layout.scale))
   marks.append(underground_art.draw(edit rng, party, layout))
   for stand in layout.stands {
@@ -36,6 +42,7 @@ pub fn draw(party: Party, repayments: [Repayment], title: Str, seed: Int) -> Tex
     marks.push(stand.name.draw(stand.tree.colour))
   }
 
+  marks.append(night_art.ground(edit rng, area, layout.stands))
   marks.push(heading.draw(chalk.white))
   slate.document(edit rng, area, title, marks)
 }

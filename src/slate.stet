@@ -18,9 +18,11 @@ pub fn document(edit rng: Rng, area: Rect, title: Str, marks: [Html]) -> Text {
     <defs>{grain(edit rng)}
     <radialGradient id='dust'><stop stop-color='#dfe8e4' stop-opacity='.055'/><stop offset='1' stop-color='#dfe8e4' stop-opacity='0'/></radialGradient>
     <radialGradient id='glow'><stop stop-color='#ffd98a' stop-opacity='.42'/><stop offset='.4' stop-color='#ffd98a' stop-opacity='.13'/><stop offset='1' stop-color='#ffd98a' stop-opacity='0'/></radialGradient>
+    <clipPath id='slate'><path d='{outline(area)}'/></clipPath>
     </defs>
     <path d='{outline(outer)}' fill='{chalk.slate}'/>
-    {smudges(edit rng, area)}{marks}
+    <g clip-path='url(#slate)'>
+    {smudges(edit rng, area)}{marks}</g>
     <path d='{outline(area)}' fill='url(#grain)' pointer-events='none'/>
     {frame(edit rng, area)}</svg>
 
