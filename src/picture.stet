@@ -5,6 +5,7 @@ import ./chalk
 import ./clearings { Clearings }
 import ./cord_art
 import ./geometry { Rect, point }
+import ./key { Key }
 import ./layout { Layout }
 import ./lettering { Label, wrap }
 import ./night_art
@@ -22,17 +23,23 @@ pub fn draw(party: Party, repayments: [Repayment], title: Str, seed: Int) -> Tex
   middle = forest.centre().x
   words = caption(party, title)
   heading = words.at(point(middle, forest.top - 20.0 - words.height / 2.0))
-  half_width = max(forest.width(), words.width) / 2.0 + margin
+  legend = Key.new(layout, party.currency)
+
+  // Most of the picture is underground, however few bills there are.
+  legend_top = point(middle, max(forest.bottom + 50.0, -heading.bounds().top))
+  legend_bounds = legend.bounds(legend_top)
+  half_width = max(max(forest.width(), words.width), legend_bounds.width()) / 2.0 + margin
   area = Rect {
     left: middle - half_width,
     top: heading.bounds().top - 30.0,
     right: middle + half_width,
-    bottom: forest.bottom + margin,
+    bottom: legend_bounds.bottom + 36.0,
   }
 
   var rng = random.new(seed), marks = List<Html>()
   var clearings = Clearings.around(layout)
   clearings.occupy(heading.bounds().grown(12.0))
+  clearings.occupy(legend_bounds.grown(20.0))
   marks.append(night_art.lanterns(edit rng, edit clearings, area, layout.stands))
   marks.append(night_art.sky(edit rng, edit clearings, area))
   marks.append(cord_art.draw(edit rng, layout.cords, layout.scale))
@@ -43,6 +50,7 @@ pub fn draw(party: Party, repayments: [Repayment], title: Str, seed: Int) -> Tex
   }
 
   marks.append(night_art.ground(edit rng, area, layout.stands))
+  marks.append(legend.draw(legend_top))
   marks.push(heading.draw(chalk.white))
   slate.document(edit rng, area, title, marks)
 }

@@ -93,3 +93,18 @@ test "the labels say who paid, who owes and who pays whom" {
   )
   expect svg.count("aria-label='{words}'") == 1
 }
+
+test "the key shows round amounts on the same scale" {
+  samples =
+    money_strokes(svg_of_rows("Cheese,£100,Ann,Bob")).filter(each => each.tooltip.starts_with("£"))
+  expect samples.map(each => (each.tooltip, each.width))
+    == [("£10.00", 4.4), ("£20.00", 8.8), ("£50.00", 22.0)]
+}
+
+test "most of the picture is underground, for the smallest party and the largest amount" {
+  svg = svg_of_rows(
+    each("Tea,0,Ann,Ann", "Tea,0.01,Ann,Bob", "Moon,92233720368547758.07,Ann,Ann;Bob")
+  )
+  view = text_between(svg, "viewBox='", "'").words().filter_map(each => each.to_float())
+  expect -view[1] < view[3] / 2.0
+}
