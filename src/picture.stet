@@ -12,6 +12,7 @@ import ./night_art
 import ./party { Party }
 import ./settle { Repayment }
 import ./slate
+import ./soil_art
 import ./tree_art
 import ./underground_art
 
@@ -42,6 +43,7 @@ pub fn draw(party: Party, repayments: [Repayment], title: Str, seed: Int) -> Tex
   clearings.occupy(legend_bounds.grown(20.0))
   marks.append(night_art.lanterns(edit rng, edit clearings, area, layout.stands))
   marks.append(night_art.sky(edit rng, edit clearings, area))
+  marks.append(soil_art.draw(edit rng, edit clearings, area))
   marks.append(cord_art.draw(edit rng, layout.cords, layout.scale))
   marks.append(underground_art.draw(edit rng, party, layout))
   for stand in layout.stands {
