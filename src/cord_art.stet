@@ -9,6 +9,7 @@ import ./scale { Scale }
 import ./thread_art { Flow }
 
 pub fn draw(edit rng: Rng, cords: [Cord], scale: Scale) -> List<Html> {
+  routes = Routes.new(cords)
   var marks = List<Html>()
   for at, cord in reverse cords {
     tooltip = cord.label.label.text()
@@ -18,9 +19,13 @@ pub fn draw(edit rng: Rng, cords: [Cord], scale: Scale) -> List<Html> {
     marks.append(flow.draw(scale))
     marks.push(flow.arrows(scale, step))
 
-    // The cubes go between the arrows.
+    // The cubes go between the arrows. One mustn't hide the end of its cord, or look like a knot
+    // where two cords cross.
+    (room, end) = (radius + 16.0, cord.path[cord.path.size - 1])
     for quarter, each in stations(cord.path, step / 4.0) {
-      if quarter % 4 == 3 and has_room(cords, at, each.at, radius + 16.0) {
+      if quarter % 4 == 3
+          and each.at.distance(end) >= room
+          and not routes.has_other_near(at, each.at, room) {
         marks.append(sugar_cube(edit rng, each.at, radius))
       }
     }
@@ -30,16 +35,37 @@ pub fn draw(edit rng: Rng, cords: [Cord], scale: Scale) -> List<Html> {
   marks
 }
 
-// A cube mustn't hide the end of its cord, or look like a knot where two cords cross.
-fn has_room(cords: [Cord], own: Size, centre: Point, room: F64) -> Bool {
-  path = cords[own].path
-  path[path.size - 1].distance(centre) >= room
-    and [cords[..own], cords[own + 1..]].all(
-      others => others.all(other => other.path.all(at => at.distance(centre) >= room))
-    )
+// Where every cord runs, filed by the squares of a grid so that a crowd's cords are quick to
+// search.
+type Routes { points_by_square: Map<(Int, Int), List<(Size, Point)>> }
+
+fn square(position: F64) -> Int {
+  (position / 100.0).floor().to_int() else panic("a position in the picture is finite")
 }
 
-pub fn sugar_cube(edit rng: Rng, centre: Point, radius: F64) -> List<Html> {
+fn Routes.new(cords: [Cord]) -> Routes {
+  var routes = Routes { points_by_square: Map() }
+  for cord, each in cords {
+    for at in each.path {
+      routes.points_by_square.get_or_insert((square(at.x), square(at.y)), []).push((cord, at))
+    }
+  }
+
+  routes
+}
+
+fn Routes.has_other_near(self, own: Size, centre: Point, distance: F64) -> Bool {
+  for x in square(centre.x - distance)..=square(centre.x + distance) {
+    for y in square(centre.y - distance)..=square(centre.y + distance) {
+      points = @points_by_square.get((x, y)) else continue
+      if points.any(((cord, at)) => cord != own and at.distance(centre) < distance) { return true }
+    }
+  }
+
+  false
+}
+
+fn sugar_cube(edit rng: Rng, centre: Point, radius: F64) -> List<Html> {
   tilt = between(edit rng, -0.35, 0.35) - 5.0 * pi / 6.0
   corners = List.filled_by(7, corner => centre.plus(polar(radius, tilt + F64(corner) * pi / 3.0)))
   var marks: List<Html> = [chalk.glow(centre, radius * 1.6 + 24.0)]
