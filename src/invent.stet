@@ -39,12 +39,14 @@ pub fn party(seed: Int) -> Party {
   host = 0
   var invented = Party.new(rng.sample(guests, people), :pound)
   cheese = cheeses[rng.below(cheeses.size)]
-  invented.add(Bill.split(cheese, price_near(edit rng, 110), host, everyone))
+  invented.add(Bill.split(cheese, price_near(edit rng, 120), host, everyone))
 
-  var payers: List<Person> = rng.sample(everyone[1..], 4) + [host, host, rng.between(1, people - 1)]
+  var payers: List<Person> = rng.sample(everyone[1..], 4) + [host, host]
   rng.shuffle(edit payers)
   for at, (what, pounds) in rng.sample(treats, payers.size) {
     sharers = rng.sample(everyone, rng.between(2, people))
+
+    // allow(slow-guard): it checks at most six shares.
     invented.add(Bill.split(what, price_near(edit rng, pounds), payers[at], sharers))
   }
 

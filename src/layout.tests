@@ -221,6 +221,29 @@ test "the thickest cord keeps clear of its label" {
   )
 }
 
+test "the thickest feed doesn't turn along a thread that has just crossed it" {
+  expect_readable(party_of(7, :usual, [
+    Purchase { what: :typeset, amount: 0, payer: 0, sharers: 8 },
+    Purchase { what: :typeset, amount: 1, payer: 0, sharers: 0 },
+    Purchase { what: :short, amount: 86, payer: 3, sharers: 2 },
+  ]))
+}
+
+test "the thickest feed reaches a wide truffle" {
+  expect_readable(party_of(2, :usual, [
+    Purchase { what: :usual, amount: 1, payer: 0, sharers: 0 },
+    Purchase { what: :typeset, amount: 2_588_235_295, payer: 21, sharers: 89 },
+  ]))
+}
+
+test "the thickest feed keeps clear of the payer's own share, wherever it lies in the sway" {
+  // The penny makes the scale as large as it gets.
+  above =
+    List.filled(each(1..8), Purchase { what: each(:short, :long), amount: 1, payer: 0, sharers: 1 })
+  own = Purchase { what: each(:short, :typeset), amount: 86, payer: 1, sharers: 2 }
+  expect_readable(party_of(2, each(:short, :unbroken), above + [own]))
+}
+
 test "a crowd is readable" {
   set_time_limit(120s)
   purchases =

@@ -56,7 +56,7 @@ fn Line.width(self) -> F64 {
   written.sum(glyph => glyph.width + spacing_units) * @size / line_units
 }
 
-// Breaks text between words, and inside a word that's too long for a line of its own.
+// Breaks text between words, and inside a word only if it's far too long for a line.
 pub fn wrap(text: Str, size: F64, max_width: F64) -> List<Line> {
   var lines = List<Line>()
   for word in unicode.words(text) {
@@ -68,7 +68,7 @@ pub fn wrap(text: Str, size: F64, max_width: F64) -> List<Line> {
 
     var piece = ""
     for grapheme in unicode.graphemes(word) {
-      if not piece.is_empty() and Line { text: piece + grapheme, size }.width() > max_width * 1.4 {
+      if not piece.is_empty() and Line { text: piece + grapheme, size }.width() > max_width * 2.2 {
         lines.push(Line { text: replace(edit piece, ""), size })
       }
 

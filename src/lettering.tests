@@ -5,7 +5,8 @@ fn drawn(text: Str) -> Text {
 }
 
 expect wrapped("Far too much cheese") == ["Far too", "much", "cheese"]
-expect wrapped("Llanfairpwllgwyngyll").size == 2
+expect wrapped("Featherstonehaugh") == ["Featherstonehaugh"]
+expect wrapped("Llanfairpwllgwyngyllgogerych").size == 2
 
 test "wrapping loses nothing but spaces" (text: Text) {
   expect wrapped(text).join("").replace(" ", "") == unicode.words(text).join("")

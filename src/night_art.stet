@@ -52,18 +52,18 @@ pub fn lanterns(
   area: Rect,
   stands: [Stand],
 ) -> List<Html> {
-  var marks = List<Html>(), start = point(area.left, -190.0)
+  var marks = List<Html>(), start = point(area.left, -175.0)
   for stand in stands {
     marks.append(lantern_string(edit rng, edit clearings, start, bough_end(stand, -1.0)))
     start = bough_end(stand, 1.0)
   }
 
-  marks + lantern_string(edit rng, edit clearings, start, point(area.right, -190.0))
+  marks + lantern_string(edit rng, edit clearings, start, point(area.right, -175.0))
 }
 
 // Where a string is tied, on one side of a crown. It's low enough to pass under any tree's name.
 fn bough_end(stand: Stand, side: F64) -> Point {
-  wanted = point(side * stand.tree.half_width(), -185.0)
+  wanted = point(side * stand.tree.half_width(), -168.0)
   nearest = stand.tree.crown.min_by(at => at.distance(wanted)) else panic("a crown has an outline")
   stand.foot.plus(nearest)
 }

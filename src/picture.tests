@@ -68,7 +68,7 @@ test "a thread that's too thin to see keeps its thickness, and gets a trail of d
   expect money_strokes(svg)
       .filter(each => each.tooltip.starts_with("Sweet"))
       .map(each => each.width)
-    == [0.0001, 0.0001]
+    == [0.00014, 0.00014]
   expect svg.count("class='trail'") == 2
 }
 

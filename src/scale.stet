@@ -11,7 +11,7 @@ type Units = Int where 1 <= it <= 100
 // Anything thinner than this, in pixels, is hard to see.
 pub const faint = 1.5
 const usual_bill = 44.0
-const thickest = 60.0
+const thickest = 88.0
 
 // Gives the largest bill its usual thickness, or more if that helps to show the smallest share.
 pub fn Scale.fitting(party: Party, repayments: [Repayment]) -> Scale {

@@ -13,7 +13,7 @@ expect scale_for([0]).exact_pixels(0) == "0"
 
 test "the scale grows to show a small share, but only so far" {
   expect scale_for([10_000, 300]).pixels(300) >= faint
-  expect 50.0 < scale_for([10_000, 1]).pixels(10_000) <= thickest
+  expect 80.0 < scale_for([10_000, 1]).pixels(10_000) <= thickest
 }
 
 test "a repayment of many bills isn't too thick" {

@@ -5,6 +5,9 @@ import ./chalk { between, number }
 import ./geometry { Rect, point, polar }
 
 const frame_width = 30.0
+
+// The size at which a viewer first shows the picture. A long one then scrolls, and stays legible.
+const zoom = 0.55
 const grain_tile = 173.0
 
 // Returns the whole SVG file. `area` is the part of the slate that's inside the frame.
@@ -13,6 +16,7 @@ pub fn document(edit rng: Rng, area: Rect, title: Str, marks: [Html]) -> Text {
   (width, height) = (number(outer.width()), number(outer.height()))
   svg: Html = """
     <svg xmlns='http://www.w3.org/2000/svg' viewBox='{number(outer.left)} {number(outer.top)} {width} {height}'
+     width='{number(outer.width() * zoom)}' height='{number(outer.height() * zoom)}'
      fill='none' stroke-linecap='round' stroke-linejoin='round' font-family='sans-serif'>
     <title>{title}</title>
     <defs>{grain(edit rng)}

@@ -22,7 +22,7 @@ pub fn Flow.draw(self, scale: Scale) -> List<Html> {
   // Dots show the way of a thread that's too thin to see, without passing for thickness.
   if width < faint {
     marks.push(
-      "<path class='trail' d='{path}' stroke='{@colour}' stroke-width='3' stroke-dasharray='0 9'/>\n"
+      "<path class='trail' d='{path}' stroke='{@colour}' stroke-width='2.8' stroke-dasharray='0 5.5'/>\n"
     )
   }
 
@@ -40,8 +40,9 @@ pub fn Flow.arrows(self, scale: Scale, step: F64) -> Html {
   chalk.stroke(arrows.join(""), if is_thick { chalk.slate } else { @colour }, 2.2, 0.85)
 }
 
-// The fuzz and grain that make a thread look fungal.
+// The fuzz and grain that make a thread look fungal. They would drown a faint one.
 pub fn Flow.fuzz(self, edit rng: Rng, scale: Scale) -> Html {
+  if scale.pixels(@amount) < faint { return "" }
   half = scale.pixels(@amount) / 2.0
   var hairs = "", fibres = ""
   for each in stations(@path, 21.0) {

@@ -28,8 +28,9 @@ pub fn slack(radii: Point) -> Point {
   )
 }
 
-// The room that a thread takes beside its neighbours, which sway can squeeze a little.
-pub fn pitch(width: F64) -> F64 { width * 1.1 + 8.0 }
+// The room that a thread takes beside its neighbours, which sway can squeeze a little. The
+// thinnest needs room for its trail of dots.
+pub fn pitch(width: F64) -> F64 { max(width, 3.0) * 1.1 + 8.0 }
 
 // `offset` is from the taproot, and is negative on its left. `width` is that of its thread.
 pub data Track { column: Size, offset: F64, width: F64 }

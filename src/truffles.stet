@@ -97,7 +97,10 @@ fn fan_height(fan: [Strand]) -> F64 { fan.sum(strand => pitch(strand.track.width
 // Large enough to hold the label and the ends of its threads, and never much longer than it's tall.
 fn radii(label: Label, fan_height: F64, feed_width: F64) -> Point {
   width = 0.62 * label.width + 18.0
-  height = max(0.62 * label.height + 14.0, 0.62 * fan_height + 8.0)
+  height = max(
+    0.62 * label.height + max(14.0, 0.36 * feed_width),
+    0.62 * fan_height + 0.25 * feed_width + 8.0,
+  )
   point(max(width, 0.8 * height), max(height, 0.55 * width))
     .shifted(0.15 * feed_width, 0.2 * feed_width)
 }
@@ -121,6 +124,8 @@ pub fn Plan.spacing(self, gap: Size) -> F64 {
 pub fn Plan.bury(self, edit bed: Bed) -> List<Truffle> {
   var truffles = List<Truffle>()
   for seat in @seats {
+    // A thick feed has to be well past the thread above before it turns, or it would graze it.
+    bed.floor[seat.gap] += 0.4 * seat.feed.track.width
     var y = bed.top
     for (gap, above, _) in seat.footprint() { y = max(y, bed.floor[gap] + above) }
     truffles.push(seat.grow(bed, point(seat.x(bed), y)))
@@ -153,7 +158,7 @@ fn Seat.footprint(self) -> List<(Int, F64, F64)> {
     }
   }
 
-  needs + [(@gap, @radii.y + slack(@radii).y + 54.0 + 0.7 * @feed.track.width, below)]
+  needs + [(@gap, @radii.y + slack(@radii).y + 54.0 + 0.85 * @feed.track.width, below)]
 }
 
 fn spread(fan: [Strand], position: Int) -> F64 {
