@@ -16,3 +16,22 @@
 5. No thread or cord crosses a label.
 6. Someone who spent more never wears a smaller crown.
 7. A file that can't be understood is refused, with its line. No bill is skipped or guessed at.
+
+## Other rules that a user would notice
+- Odd pennies go to the sharers who have had the fewest so far, and then in the order they're listed.
+- Names match whatever their case or spacing, and are shown as first written. `;`, `,`, `|` or a line
+  break separates them. `everybody` and `all` mean `everyone`.
+- Headings match whatever their case, with `_` for a space. `item`, `description` or `bill` can stand
+  for `what`; `cost` or `price` for `amount`; `payer` or `who paid` for `paid by`; and `sharers`,
+  `who shared` or `split between` for `shared by`.
+- Cells may be separated by commas, semicolons, tabs or bars. Rows of empty cells are passed over.
+- `12,50` has a decimal comma and `1,250` has a thousands mark. `1.250` is refused. A bill may be 0.
+  An amount with no sign takes the file's currency.
+- These are refused: a file with no bills, a bill with no description, one with no payer or several,
+  a sharer listed twice, and a total above 2^63 - 1 pence.
+- The same file, title and seed always give the same picture. `-o` can't name the input file.
+- The biggest spender is the only oak, and stands in the middle. Someone who paid nothing still has
+  a small crown. Colours are easy to tell apart for up to ten payers, and less so beyond that.
+- Bills go downward in the file's order, in beds of up to eight. Each bed has fresh roots, with
+  everyone's name repeated.
+- A line of a label with a character that the chalk lettering lacks is set in the viewer's font.
