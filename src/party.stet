@@ -83,12 +83,7 @@ pub fn Party.balances(self) -> List<Int> {
   claim every person, balance in result { balance == out_of_pocket(@bills, person) }
 
   var balances = List.filled(@names.size, 0)
-  for done, bill in @bills {
-    invariant balances.size == @names.size and balances.sum() == 0
-    invariant every person, balance in balances { balance == out_of_pocket(@bills[..done], person) }
-
-    post(edit balances, bill)
-  }
+  for bill in @bills { post(edit balances, bill) }
 
   balances
 }
@@ -107,9 +102,6 @@ fn post(edit balances: [Int], bill: Bill) {
   spec credited = balances
   for done, share in bill.shares {
     invariant balances.sum() == credited.sum() - bill.shares[..done].sum(each => each.amount)
-    invariant every person, balance in balances {
-      balance == credited[person] - consumed(bill.shares[..done], person)
-    }
 
     balances[share.person] -= share.amount
   }

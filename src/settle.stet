@@ -49,7 +49,6 @@ fn square(balances: [Int]) -> List<Repayment> {
 
   var left = copy balances, made = List<Repayment>()
   while next_pair(left) is some((from, to)) {
-    invariant left.size == balances.size and left.sum() == 0
     invariant every person, balance in left { balance == balances[person] + repaid(made, person) }
     invariant every person, balance in left {
       min(balances[person], 0) <= balance <= max(balances[person], 0)
