@@ -1,19 +1,16 @@
 // Checks the finished layout by plain geometry, knowing nothing of how it was routed.
-import ./geometry { heading }
+import ./bands { Band }
 import ./invent
-import ./party { Bill }
+import ./parties { Headcount, Purchase, Purchases, Wording, party_named }
 import ./settle
 import ./truffles { Thread }
-
-// A stretch of thread, as thick as it's drawn.
-data Band { path: List<Point>, width: F64 }
 
 fn band(layout: Layout, thread: Thread) -> Band {
   Band { path: thread.path, width: layout.scale.pixels(thread.amount) }
 }
 
 // A cord counts as being as wide as its sugar cubes.
-fn bands(layout: Layout) -> List<Band> {
+fn bands_of(layout: Layout) -> List<Band> {
   layout.truffles.flat_map(
     truffle => ([truffle.feed] + truffle.shares).map(each => band(layout, each))
   )
@@ -21,64 +18,6 @@ fn bands(layout: Layout) -> List<Band> {
       path: cord.path,
       width: 2.0 * cords.cube_radius(layout.scale.pixels(cord.repayment.amount)),
     })
-}
-
-// Two convex shapes are apart if their shadows are apart along one of their edges' directions.
-fn Band.touches(self, box: Rect) -> Bool {
-  box_corners = [
-    point(box.left, box.top),
-    point(box.right, box.top),
-    point(box.right, box.bottom),
-    point(box.left, box.bottom),
-  ]
-  reach = box.grown(@width + 30.0)
-  for at in 1..@path.size {
-    (a, b) = (@path[at - 1], @path[at])
-    if not reach.holds(a) { continue }
-    along = heading(a, b)
-    half = along.across().times(@width / 2.0 + 1.0)
-    corners = [a.plus(half), a.minus(half), b.plus(half), b.minus(half)]
-    is_apart = [point(1.0, 0.0), point(0.0, 1.0), along, along.across()].any(axis => {
-      (ours, theirs) = (shadow(corners, axis), shadow(box_corners, axis))
-      ours.right < theirs.left or theirs.right < ours.left
-    })
-
-    if not is_apart { return true }
-  }
-
-  false
-}
-
-fn shadow(corners: [Point], axis: Point) -> Rect {
-  geometry.bounds_of(corners.map(at => point(at.x * axis.x + at.y * axis.y, 0.0)))
-}
-
-fn distance_to_segment(at: Point, a: Point, b: Point) -> F64 {
-  (along, offset) = (heading(a, b), at.minus(a))
-  at.distance(
-    a.plus(along.times((offset.x * along.x + offset.y * along.y).clamp(0.0, a.distance(b))))
-  )
-}
-
-// The eye loses a thread where another touches it while going nearly the same way. Returns such a
-// place, unless it's hidden in a truffle's body.
-fn Band.tangle(self, other: Band, hidden: [Truffle]) -> Point? {
-  clearance = (@width + other.width) / 2.0 + 2.0
-  reach = geometry.bounds_of(other.path).grown(clearance)
-  for i in 1..@path.size {
-    at = @path[i]
-    if not reach.holds(at) { continue }
-    for j in 1..other.path.size {
-      (a, b) = (other.path[j - 1], other.path[j])
-      if (a.x - at.x).abs() > clearance + 30.0 or (a.y - at.y).abs() > clearance + 30.0 { continue }
-      if distance_to_segment(at, a, b) >= clearance { continue }
-      (ours, theirs) = (heading(@path[i - 1], at), heading(a, b))
-      is_square = (ours.x * theirs.x + ours.y * theirs.y).abs() < 0.71  // 45 degrees or more
-      if not is_square and not hidden.any(truffle => covers(truffle, at)) { return at }
-    }
-  }
-
-  none
 }
 
 fn covers(truffle: Truffle, at: Point) -> Bool {
@@ -94,7 +33,7 @@ fn body(truffle: Truffle) -> Rect {
 
 fn expect_clear_labels(layout: Layout) {
   boxes = layout.labels().map(label => label.bounds())
-  all = bands(layout)
+  all = bands_of(layout)
   for at, box in boxes {
     expect not all.any(each => each.touches(box))
     expect not boxes[..at].any(other => other.overlaps(box))
@@ -102,9 +41,12 @@ fn expect_clear_labels(layout: Layout) {
 }
 
 fn expect_no_tangles(layout: Layout) {
-  all = bands(layout)
+  all = bands_of(layout)
   for at, each in all {
-    for other in all[..at] { expect each.tangle(other, layout.truffles) is none }
+    for other in all[..at] {
+      expect each.tangle(other, spot => layout.truffles.any(truffle => covers(truffle, spot)))
+        is none
+    }
   }
 
   for at, truffle in layout.truffles {
@@ -161,36 +103,8 @@ fn expect_readable(party: Party) {
   expect_no_tangles(layout)
 }
 
-table Wording | text: Str {
-  short       | "I"
-  usual       | "Plum cake"
-  long        | "That enormous wheel of cheese which nobody could finish, and some crackers to go with it"
-  unbroken    | "WWWWWWWWWWWWWWWWWWWWWWWWWWWWWWWWWWWWWWWW"
-  typeset     | "寿司と天ぷら 🍣"
-}
-
-type Headcount = Int where 1 <= it <= 8
-
-// Each bit of `sharers` is one person. If it names nobody, everyone shares.
-data Purchase { what: Wording, amount: u32, payer: u8, sharers: u8 }
-type Purchases = List<Purchase> where 1 <= it.size <= 18
-
 fn party_of(people: Int, name: Wording, purchases: [Purchase]) -> Party {
-  everyone = List.filled_by(people, person => Person(person))
-  var party = Party.new(List.filled(people, "{name.text}"), :pound)
-  for each in purchases {
-    named = everyone.filter(person => ((Int(each.sharers) >> (person % 8)) & 1) == 1)
-    party.add(
-      Bill.split(
-        each.what.text,
-        each.amount,
-        Int(each.payer) % people,
-        if named.is_empty() { everyone } else { named },
-      )
-    )
-  }
-
-  party
+  party_named(List.filled(people, "{name.text}"), purchases)
 }
 
 test "any party is readable" (people: Headcount, name: Wording, purchases: Purchases) {
@@ -262,19 +176,5 @@ test "a long holiday is laid in beds, so that no thread is very long" {
   expect_readable(party)
   layout = Layout.new(party, settle.repayments(party))
   expect layout.knots.count(knot => knot.person == 0) >= 5
-  expect bands(layout).all(each => geometry.bounds_of(each.path).height() < 2200.0)
-}
-
-test "the checks notice a crossed label and a tangle" {
-  level = Band { path: straight(point(0.0, 0.0), point(200.0, 0.0)), width: 10.0 }
-  expect level.touches(Rect.around(point(100.0, 14.0), 4.0, 20.0))
-  expect not level.touches(Rect.around(point(100.0, 17.0), 4.0, 20.0))
-  expect level.tangle(
-    Band { path: straight(point(0.0, -20.0), point(200.0, 20.0)), width: 1.0 },
-    [],
-  ) is not none
-  expect level.tangle(
-    Band { path: straight(point(99.0, -90.0), point(99.0, 90.0)), width: 1.0 },
-    [],
-  ) is none
+  expect bands_of(layout).all(each => geometry.bounds_of(each.path).height() < 2200.0)
 }
