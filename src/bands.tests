@@ -12,10 +12,10 @@ pub fn Band.touches(self, box: Rect) -> Bool {
     point(box.right, box.bottom),
     point(box.left, box.bottom),
   ]
-  reach = box.grown(@width + 30.0)
+  reach = box.grown(@width / 2.0 + 2.0)
   for at in 1..@path.size {
     (a, b) = (@path[at - 1], @path[at])
-    if not reach.holds(a) { continue }
+    if a == b or not reach.overlaps(geometry.bounds_of([a, b])) { continue }
     along = heading(a, b)
     half = along.across().times(@width / 2.0 + 1.0)
     corners = [a.plus(half), a.minus(half), b.plus(half), b.minus(half)]
@@ -74,4 +74,9 @@ test "the checks notice a crossed label and a tangle" {
     Band { path: straight(point(99.0, -90.0), point(99.0, 90.0)), width: 1.0 },
     _ => false,
   ) is none
+}
+
+test "a long straight step is seen to cross a box that's far from both its ends" {
+  step = Band { path: [point(0.0, 0.0), point(900.0, 0.0)], width: 1.0 }
+  expect step.touches(Rect.around(point(450.0, 0.0), 4.0, 4.0))
 }

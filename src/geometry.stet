@@ -40,6 +40,11 @@ pub fn Rect.grown(self, margin: F64) -> Rect {
   }
 }
 
+// Clockwise from the top left.
+pub fn Rect.corners(self) -> List<Point> {
+  [point(@left, @top), point(@right, @top), point(@right, @bottom), point(@left, @bottom)]
+}
+
 pub fn Rect.holds(self, at: Point) -> Bool { @left <= at.x <= @right and @top <= at.y <= @bottom }
 
 pub fn Rect.overlaps(self, other: Rect) -> Bool {

@@ -23,8 +23,14 @@ pub data Part {
   marks: List<Size> = [],
 }
 
-// `marks` are in the order that they're painted.
-pub data Drawing { view: Rect? = none, marks: List<Mark> = [], parts: List<Part> = [] }
+// `marks` are in the order that they're painted. Nothing shows outside `view`, and the chalk is cut
+// off at `clip`.
+pub data Drawing {
+  view: Rect? = none,
+  clip: Rect? = none,
+  marks: List<Mark> = [],
+  parts: List<Part> = [],
+}
 
 // Where the two axes and the origin end up.
 data Transform {
@@ -50,6 +56,10 @@ pub fn read(source: Str) -> Drawing {
   for token in html.tokenizer(source) {
     match take token {
       :start(tag) => {
+        if open.last()?.0.name == "clippath" {
+          drawing.clip = bounds_of(flatten(attribute(tag, "d"))[0])
+        }
+
         style = drawing.begin(tag, open.last()?.1 else Style {})
         text = ""
         if not tag.is_self_closing { open.push((tag, style)) }
@@ -96,7 +106,7 @@ fn Drawing.begin(edit self, tag: Tag, outer: Style) -> Style {
 }
 
 fn Drawing.add(edit self, source: Str, outlines: [List<Point>], style: Style) {
-  if outlines.is_empty() or style.is_defined { return }
+  if outlines.is_empty() or style.is_defined or (style.fill else style.stroke) is none { return }
   paths = outlines.map(path => path.map(at => style.transform.place(at)))
   width = if style.stroke is none { 0.0 } else { style.width * style.transform.x.length() }
   if style.part is some(part) { @parts[part].marks.push(@marks.size) }
@@ -148,7 +158,9 @@ pub fn colour(value: Str) -> Color? {
 fn typeset_box(tag: Tag) -> List<Point> {
   (start, size) = (point(number(tag, "x"), number(tag, "y")), number(tag, "font-size"))
   (length, up, down) = (number(tag, "textlength"), -size, 0.3 * size)
-  [(0.0, up), (length, up), (length, down), (0.0, down)].map(((x, y)) => start.shifted(x, y))
+  [(0.0, up), (length, up), (length, down), (0.0, down), (0.0, up)].map(
+    ((x, y)) => start.shifted(x, y)
+  )
 }
 
 fn Transform.turn(self, by: Point) -> Point { @x.times(by.x).plus(@y.times(by.y)) }
@@ -250,18 +262,35 @@ pub fn Drawing.parts_of(self, class: Str) -> List<Part> {
   @parts.filter(part => part.class == class)
 }
 
+// The area in which chalk shows.
+pub fn Drawing.slate(self) -> Rect {
+  (some(view), some(clip)) = (@view, @clip) else panic("the picture has a slate")
+  expect is_inside(clip, view)
+  clip
+}
+
+// Whether a point is inside a mark's outline, by the even-odd rule.
+pub fn Mark.encloses(self, at: Point) -> Bool {
+  if not @bounds.holds(at) { return false }
+  var is_in = false
+  for path in @paths {
+    for step, b in path {
+      a = path[(step + path.size - 1) % path.size]
+      if (a.y < at.y) != (b.y < at.y) and at.x < a.towards(b, (at.y - a.y) / (b.y - a.y)).x {
+        is_in = not is_in
+      }
+    }
+  }
+
+  is_in
+}
+
 // The box around all of a part's ink.
 pub fn Drawing.bounds(self, part: Part) -> Rect {
-  bounds_of(part.marks.flat_map(mark => corners(@marks[mark].bounds)))
+  bounds_of(part.marks.flat_map(mark => @marks[mark].bounds.corners()))
 }
 
-pub fn corners(box: Rect) -> List<Point> {
-  [(box.left, box.top), (box.right, box.top), (box.right, box.bottom), (box.left, box.bottom)].map(
-    ((x, y)) => point(x, y)
-  )
-}
-
-pub fn is_inside(inner: Rect, outer: Rect) -> Bool { corners(inner).all(at => outer.holds(at)) }
+pub fn is_inside(inner: Rect, outer: Rect) -> Bool { inner.corners().all(at => outer.holds(at)) }
 
 fn pairs(path: [Point]) -> List<(F64, F64)> { path.map(at => (at.x, at.y)) }
 
@@ -277,9 +306,10 @@ test "a mark gets the place, scale and paint of the groups around it" {
   drawing = read("""
     <svg viewBox='0 0 99 99' fill='none'>
     <g aria-label='Tom &amp; Bea' transform='translate(10 20) scale(2)' stroke='red'>
-    <path transform='translate(1 0)' d='M0 0h3'/></g><path d='M0 0h1'/></svg>
+    <path transform='translate(1 0)' d='M0 0h3'/></g><path d='M0 0h1' stroke='blue'/></svg>
     """)
   expect drawing.parts == [Part { class: "label", words: "Tom & Bea", marks: [0] }]
   expect drawing.marks[0].bounds == Rect { left: 11.0, top: 19.0, right: 19.0, bottom: 21.0 }
-  expect drawing.marks.map(mark => mark.stroke?.colour) == [colors.rgb(255, 0, 0), none]
+  expect drawing.marks.map(mark => mark.stroke?.colour)
+    == [colors.rgb(255, 0, 0), colors.rgb(0, 0, 255)]
 }

@@ -3,7 +3,7 @@ import markup
 import math { pi, tau }
 import random { Rng }
 import ./chalk { between }
-import ./geometry { Point, sample, stations, tapered }
+import ./geometry { Point, polar, sample, stations, tapered }
 import ./layout { Knot, Layout, Stand }
 import ./party { Party }
 import ./thread_art { Flow }
@@ -51,13 +51,18 @@ fn taproot(edit rng: Rng, stand: Stand) -> List<Html> {
   ]
 }
 
-fn knot(edit rng: Rng, each: Knot, colour: Str) -> List<Html> {
-  bounds = each.bounds()
-  outline = sample(72, t => {
-    unit = geometry.superellipse(t * tau, 4.5)
-    bounds.centre().shifted(unit.x * bounds.width() / 2.0, unit.y * bounds.height() / 2.0)
-  })
+// The corners don't grow with the knot, or they would cut into a large label.
+const knot_corner = 26.0
 
+fn knot(edit rng: Rng, each: Knot, colour: Str) -> List<Html> {
+  var outline = List<Point>()
+  for quarter, centre in each.bounds().grown(-knot_corner).corners() {
+    outline.append(
+      sample(8, t => centre.plus(polar(knot_corner, pi + (F64(quarter) + t) * pi / 2.0)))
+    )
+  }
+
+  outline.push(outline[0])
   [
     chalk.fill(outline, chalk.slate),
     chalk.sketch(edit rng, outline, bark, 2.2),
@@ -102,7 +107,7 @@ fn body(edit rng: Rng, truffle: Truffle, colour: Str) -> List<Html> {
   ]
   for _ in 0..warts * 3 {
     at = rim(truffle, between(edit rng, 0.0, tau), between(edit rng, -13.0, -1.0))
-    if truffle.label.bounds().grown(3.0).holds(at) { continue }
+    if truffle.label.bounds().grown(8.0).holds(at) { continue }
     marks.push(chalk.dot(at, between(edit rng, 0.9, 2.5), colour, 0.65))
   }
 

@@ -1,0 +1,154 @@
+// Looks at the finished SVG as a person would, knowing nothing of the layout, and checks that it
+// can be read and that it tells the truth.
+import ./bands { Band }
+import ./expenses
+import ./geometry { Rect }
+import ./invent
+import ./parties { Headcount, Purchase, Purchases, Wording, party_named }
+import ./party { Party }
+import ./picture
+import ./settle
+import ./svg { Drawing, Mark, Part, is_inside }
+
+// Whether any of a mark's lines or edges comes within a pixel of the box.
+fn crosses(mark: Mark, box: Rect) -> Bool {
+  mark.bounds.grown(2.0).overlaps(box)
+    and mark.paths.any(path => Band { path, width: mark.width }.touches(box))
+}
+
+// This covers every label, including the title and the key. Not even scenery may cross one, unless
+// it's then painted out, as a taproot is by a knot.
+fn expect_clear_labels(drawing: Drawing) {
+  flows = drawing.parts_of("money") + drawing.parts_of("trail")
+  for label in drawing.parts_of("label") {
+    first = label.marks.first() else continue
+    box = drawing.bounds(label)
+    expect is_inside(box, drawing.slate())
+    for flow in flows {
+      if crosses(drawing.marks[flow.marks[0]], box) {
+        panic("'{flow.words}' crosses '{label.words}'")
+      }
+    }
+
+    for at, mark in reverse drawing.marks {
+      if not mark.bounds.grown(2.0).overlaps(box) or label.marks.has(at) { continue }
+      if crosses(mark, box) { panic("a mark at {mark.bounds} crosses '{label.words}'") }
+      if mark.fill is some(paint) and mark.encloses(box.centre()) {
+        if at > first { panic("'{label.words}' is painted over") }
+        if paint.opacity == 1.0 { break }
+      }
+    }
+  }
+}
+
+fn label_starting(drawing: Drawing, words: Str) -> Part {
+  drawing.parts_of("label").first_where(label => label.words.starts_with(words))
+    else panic("a label starts with '{words}'")
+}
+
+// The title is above every other label, and the key's notes are below every label and thread.
+fn expect_title_and_key(drawing: Drawing) {
+  labels = drawing.parts_of("label")
+  title =
+    labels.first_where(label => label.words.ends_with(" in all")) else panic("there's a title")
+  notes = label_starting(drawing, "Thickness is money.")
+  for part in labels + drawing.parts_of("money") {
+    box = drawing.bounds(part)
+    expect part == title or drawing.bounds(title).bottom < box.top
+    expect part == notes or box.bottom < drawing.bounds(notes).top
+  }
+}
+
+fn expect_well_drawn(party: Party, title: Str = "Settling Up Underground", seed: Int = 0) {
+  drawing = svg.read(picture.draw(party, settle.repayments(party), title, seed))
+  expect_clear_labels(drawing)
+  expect_title_and_key(drawing)
+}
+
+// Everyone's name is different, so that a reader can tell whose tree is whose.
+fn party_of(people: Int, name: Wording, purchases: [Purchase]) -> Party {
+  party_named(List.filled_by(people, person => "{name.text}{person}"), purchases)
+}
+
+fn party_from(rows: Str) -> Party { expenses.read("what,amount,paid by,shared by\n{rows}") }
+
+test "any party is well drawn" (
+  people: Headcount,
+  name: Wording,
+  purchases: Purchases,
+  title: Wording,
+  seed: u16,
+) {
+  set_time_limit(120s)
+  expect_well_drawn(party_of(people, name, purchases), title.text, seed)
+}
+
+test "an invented party is well drawn" {
+  set_time_limit(120s)
+  seed = each(0..8)
+  expect_well_drawn(invent.party(seed), seed: seed)
+}
+
+// The villa sets the scale, so most of the other threads can only be seen by their trails.
+const week_away = """
+  The villa,£4200,Marigold,everyone
+  Cheese,£26.40,Marigold,everyone
+  Petrol,£64.15,Tom,Tom; Anil; Chloé
+  Fish and chips,£47.50,Anil,everyone
+  Kayaks,£90,Chloé,Chloé; Tom; Bea
+  Pub quiz,£12,Bea,Bea; Anil; Marigold
+  Wine,£55.80,Tom,Marigold; Tom; Chloé; Bea
+  Ice creams,£14.50,Anil,everyone
+  Parking,£0.03,Tom,everyone
+  Castle tickets,£51,Bea,Bea; Marigold; Anil
+  """
+
+test "a week's holiday with one large bill is well drawn" {
+  set_time_limit(120s)
+  expect_well_drawn(party_from(week_away))
+}
+
+test "the smallest parties and the largest amount are well drawn, with a title or without" {
+  rows = each("Tea,0,Ann,Ann", "Tea,0.01,Ann,Bob", "Moon,92233720368547758.07,Ann,Ann;Bob")
+  expect_well_drawn(party_from(rows), each("", "Jaw-dropping ".repeat(12)))
+}
+
+test "a knot's rim keeps clear of a long name" {
+  expect_well_drawn(party_of(2, each(:long, :unbroken, :typeset), [
+    Purchase { what: :usual, amount: 0, payer: 0, sharers: 0 },
+  ]))
+}
+
+test "a truffle's specks keep clear of its label" {
+  bills: List<(Wording, u32)> = [
+    (:typeset, 0),
+    (:unbroken, 0),
+    (:short, 0),
+    (:typeset, 0),
+    (:long, 1),
+    (:short, 936_171),
+    (:usual, 0),
+  ]
+  purchases = bills.map(((what, amount)) => Purchase { what, amount, payer: 0, sharers: 0 })
+  expect_well_drawn(party_of(2, :unbroken, purchases), "I", 107)
+}
+
+test "a long holiday is well drawn, in every bed" {
+  set_time_limit(120s)
+  expect_well_drawn(party_of(5, :usual, List.filled_by(33, at => Purchase {
+    what: :usual,
+    amount: u32(500 + 90 * at),
+    payer: u8(at),
+    sharers: u8(at * 5),
+  })))
+}
+
+test "a crowd is well drawn, with more payers than there are chalks in the box" {
+  set_time_limit(120s)
+  expect_well_drawn(party_of(24, :short, List.filled_by(24, at => Purchase {
+    what: :usual,
+    amount: u32(900 + 70 * at),
+    payer: u8(at),
+    sharers: u8(1 << (at % 8)),
+  })))
+}
