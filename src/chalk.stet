@@ -35,6 +35,9 @@ pub fn glow(at: Point, radius: F64) -> Html {
   "<circle cx='{number(at.x)}' cy='{number(at.y)}' r='{number(radius)}' fill='url(#glow)'/>\n"
 }
 
+// Says what some marks are. It changes nothing on the slate, but lets the tests find them.
+pub fn part(class: Str, marks: [Html]) -> Html { "<g class='{class}'>{marks}</g>\n" }
+
 // Goes over a line twice, as a hand does, without quite hitting it the second time.
 pub fn sketch(edit rng: Rng, points: [Point], colour: Str, width: F64) -> Html {
   (dx, dy) = (between(edit rng, -3.0, 3.0), between(edit rng, -3.0, 3.0))

@@ -2,12 +2,13 @@
 // can be read and that it tells the truth.
 import ./bands { Band }
 import ./expenses
+import ./forest { Forest, squeezed }
 import ./geometry { Rect }
 import ./invent
 import ./parties { Headcount, Purchase, Purchases, Wording, party_named }
 import ./party { Party }
 import ./picture
-import ./settle
+import ./settle { Repayment }
 import ./svg { Drawing, Mark, Part, is_inside }
 
 // Whether any of a mark's lines or edges comes within a pixel of the box.
@@ -25,9 +26,7 @@ fn expect_clear_labels(drawing: Drawing) {
     box = drawing.bounds(label)
     expect is_inside(box, drawing.slate())
     for flow in flows {
-      if crosses(drawing.marks[flow.marks[0]], box) {
-        panic("'{flow.words}' crosses '{label.words}'")
-      }
+      if crosses(drawing.first_mark(flow), box) { panic("'{flow.words}' crosses '{label.words}'") }
     }
 
     for at, mark in reverse drawing.marks {
@@ -59,10 +58,70 @@ fn expect_title_and_key(drawing: Drawing) {
   }
 }
 
+// Pence, to a hundredth. A float can't hold that much of an enormous amount.
+fn measured(pence: F64) -> Text {
+  if pence < 1e12 { pence.to_fixed(2) } else { "{(pence / 1e9).to_fixed(0)} billion" }
+}
+
+fn flow_text(from: Str, to: Str, pence: F64, tooltip: Str) -> Text {
+  squeezed("{from} > {to}: {measured(pence)} ({tooltip})")
+}
+
+// Every thread and cord that the party calls for is there, between the right ends and as thick as
+// the key says that its money is, and there are no others.
+fn expect_true_flows(party: Party, repayments: [Repayment], seen: Forest) {
+  var truffles = List<List<Text>>(), cords = List<Text>()
+  for bill in party.bills {
+    (payer, amount) = (party.names[bill.payer], party.currency.format(bill.amount))
+    truffle = "{bill.what} {amount}"
+    var threads: List<Text> = [
+      flow_text(payer, truffle, F64(bill.amount), "{bill.what}: {payer} paid {amount}"),
+    ]
+    for share in bill.shares {
+      sharer = party.names[share.person]
+      tooltip = "{bill.what}: {sharer} had {party.currency.format(share.amount)}"
+      threads.push(flow_text(truffle, sharer, F64(share.amount), tooltip))
+    }
+
+    truffles.push(threads.sorted())
+  }
+
+  for each in repayments {
+    (from, to) = (party.names[each.from], party.names[each.to])
+    tooltip = "{from} pays {to} {party.currency.format(each.amount)}"
+    cords.push(flow_text(from, to, F64(each.amount), tooltip))
+  }
+
+  expect seen.truffles.map(truffle => texts(seen, truffle.threads)).sorted() == truffles.sorted()
+  expect texts(seen, seen.cords) == cords.sorted()
+}
+
+fn texts(seen: Forest, flows: [forest.Flow]) -> List<Text> {
+  flows
+    .map(flow => flow_text(seen.name(flow.from), seen.name(flow.to), flow.pence, flow.tooltip))
+    .sorted()
+}
+
+// A truffle and all of its threads have the colour of the tree that feeds it, and of no other.
+fn expect_payers_colours(seen: Forest) {
+  for truffle in seen.truffles {
+    payers = truffle.threads.filter_map(flow => if flow.from is :tree(at) { at } else { none })
+    expect seen.trees.filter(tree => tree.colour == truffle.colour) == [seen.trees[payers[0]]]
+    for thread in truffle.threads { expect thread.colour == truffle.colour }
+  }
+
+  for cord in seen.cords { expect seen.trees.all(tree => tree.colour != cord.colour) }
+}
+
 fn expect_well_drawn(party: Party, title: Str = "Settling Up Underground", seed: Int = 0) {
-  drawing = svg.read(picture.draw(party, settle.repayments(party), title, seed))
+  repayments = settle.repayments(party)
+  drawing = svg.read(picture.draw(party, repayments, title, seed))
   expect_clear_labels(drawing)
   expect_title_and_key(drawing)
+
+  seen = forest.read(drawing)
+  expect_true_flows(party, repayments, seen)
+  expect_payers_colours(seen)
 }
 
 // Everyone's name is different, so that a reader can tell whose tree is whose.

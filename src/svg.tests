@@ -262,6 +262,8 @@ pub fn Drawing.parts_of(self, class: Str) -> List<Part> {
   @parts.filter(part => part.class == class)
 }
 
+pub fn Drawing.first_mark(self, part: Part) -> read Mark { @marks[part.marks[0]] }
+
 // The area in which chalk shows.
 pub fn Drawing.slate(self) -> Rect {
   (some(view), some(clip)) = (@view, @clip) else panic("the picture has a slate")

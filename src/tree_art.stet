@@ -10,13 +10,13 @@ pub const bark = "#d8c6a5"
 pub fn draw(edit rng: Rng, tree: Tree, foot: Point) -> List<Html> {
   crown = tree.crown.map(at => at.plus(foot))
   bounds = bounds_of(crown)
-  var marks = trunk(edit rng, tree, foot, bounds.centre().y)
+  var marks: List<Html> = [chalk.part("trunk", trunk(edit rng, tree, foot, bounds.centre().y))]
   marks.push(chalk.fill(crown, chalk.slate))
   marks.push(chalk.fill(crown, tree.colour, 0.16))
   marks.push(chalk.hatch(edit rng, crown, tree.colour, 10.0, 0.36))
   if tree.species is not :pine | :willow { marks.append(boughs(edit rng, tree, foot, bounds)) }
   marks.append(foliage(edit rng, tree, crown))
-  marks.push(chalk.sketch(edit rng, crown, tree.colour, 3.6))
+  marks.push(chalk.part("crown", [chalk.sketch(edit rng, crown, tree.colour, 3.6)]))
   marks
 }
 

@@ -12,22 +12,21 @@ import ./truffles { Truffle, squareness }
 
 pub fn draw(edit rng: Rng, party: Party, layout: Layout) -> List<Html> {
   var marks = List<Html>()
-  for stand in layout.stands { marks.append(taproot(edit rng, stand)) }
+  for stand in layout.stands { marks.push(chalk.part("taproot", taproot(edit rng, stand))) }
   for root in layout.roots {
-    marks.push(
-      chalk.fill(tapered(root.path, 6.0 + 0.2 * root.width, 1.6 + 0.12 * root.width), bark, 0.62)
-    )
+    outline = tapered(root.path, 6.0 + 0.2 * root.width, 1.6 + 0.12 * root.width)
+    marks.push(chalk.part("root", [chalk.fill(outline, bark, 0.62)]))
   }
 
   // The deepest go first, so that a level thread always passes over an upright one.
   for truffle in reverse layout.truffles {
     marks.append(threads(edit rng, party, layout, truffle))
-    marks.append(body(edit rng, truffle, layout.colour(truffle.feed.person)))
+    marks.push(chalk.part("truffle", body(edit rng, truffle, layout.colour(truffle.feed.person))))
   }
 
   for root in layout.roots { marks.push(root_tip(root.path, root.width)) }
   for each in layout.knots {
-    marks.append(knot(edit rng, each, layout.colour(each.person)))
+    marks.push(chalk.part("knot", knot(edit rng, each, layout.colour(each.person))))
   }
 
   marks

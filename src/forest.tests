@@ -1,0 +1,128 @@
+// Works out what a drawing says, as a person would: by following each thread to whatever it
+// touches, reading the label there, and measuring the thread against the key.
+import colors { Color }
+import ./geometry { Point, Rect, point }
+import ./money
+import ./svg { Drawing, Mark, Part }
+
+pub data Tree { name: Text, colour: Color, taproot: List<Point> }
+
+pub type End = tree(Size) | truffle(Size)
+
+// A thread or a cord. `mark` is its place in the drawing.
+pub data Flow { from: End, to: End, pence: F64, colour: Color, tooltip: Text, mark: Size }
+
+pub data Truffle { words: Text, colour: Color, body: Mark, threads: List<Flow> = [] }
+
+pub data Forest { trees: List<Tree>, truffles: List<Truffle>, cords: List<Flow> = [] }
+
+pub fn Forest.name(self, end: End) -> Text {
+  match end {
+    :tree(at) => @trees[at].name
+    :truffle(at) => @truffles[at].words
+  }
+}
+
+// A label can break its lines anywhere, even inside a word, so words are compared without spaces.
+pub fn squeezed(words: Str) -> Text { words.replace(" ", "") }
+
+fn only<T: Copy>(found: [T], what: Str) -> T {
+  if found.size != 1 { panic("expected one {what}, and found {found.size}") }
+  found[0]
+}
+
+fn stroke_colour(mark: Mark) -> Color { mark.stroke?.colour else panic("the mark is a line") }
+
+pub fn read(drawing: Drawing) -> Forest {
+  labels = drawing.parts_of("label").map(label => (label.words, drawing.bounds(label)))
+  var forest = Forest {
+    trees: drawing.parts_of("crown")
+      .map(crown => read_tree(drawing, drawing.first_mark(crown), labels)),
+    truffles: drawing.parts_of("truffle").map(truffle => read_truffle(drawing, truffle, labels)),
+  }
+
+  tips = drawing.parts_of("root").map(root => root_tip(forest.trees, drawing.first_mark(root)))
+  var samples = List<Mark>(), joined = List<(Part, End, End)>()
+  for part in drawing.parts_of("money") {
+    mark = drawing.first_mark(part)
+    path = only(mark.paths, "stretch in a thread")
+    match (forest.end_at(path[0], tips), forest.end_at(path[path.size - 1], tips)) {
+      (some(from), some(to)) => joined.push((part, from, to))
+      (none, none) => samples.push(mark)
+      else => panic("'{part.words}' has a loose end")
+    }
+  }
+
+  penny = width_of_a_penny(samples, labels)
+  for (part, from, to) in joined {
+    mark = drawing.first_mark(part)
+    (pence, colour) = (mark.width / penny, stroke_colour(mark))
+    flow = Flow { from, to, pence, colour, tooltip: part.words, mark: part.marks[0] }
+    match (from, to) {
+      (:truffle(at), _) | (_, :truffle(at)) => forest.truffles[at].threads.push(flow)
+      else => forest.cords.push(flow)
+    }
+  }
+
+  forest
+}
+
+// The middle line of a root's outline, which goes down one side and back up the other.
+fn spine(root: Mark) -> List<Point> {
+  outline = root.paths[0]
+  count = (outline.size - 2) / 2
+  List.filled_by(count, at => outline[at].towards(outline[2 * count - 1 - at], 0.5))
+}
+
+// A tree's name is just over its crown, and its taproot starts at the foot of its trunk.
+fn read_tree(drawing: Drawing, crown: Mark, labels: [(Text, Rect)]) -> Tree {
+  over = Rect { ..crown.bounds, top: crown.bounds.top - 20.0 }
+  (words, _) = only(labels.filter(((_, box)) => box.overlaps(over)), "name over a crown")
+  trunks = drawing.parts_of("trunk").map(trunk => drawing.first_mark(trunk).bounds)
+  trunk = only(trunks.filter(box => crown.encloses(point(box.centre().x, box.top))), "trunk")
+  taproots = drawing.parts_of("taproot").map(taproot => spine(drawing.first_mark(taproot)))
+  Tree {
+    name: words.cut_text(" paid ").0,
+    colour: stroke_colour(crown),
+    taproot: only(taproots.filter(path => trunk.grown(1.0).holds(path[0])), "taproot"),
+  }
+}
+
+fn read_truffle(drawing: Drawing, truffle: Part, labels: [(Text, Rect)]) -> Truffle {
+  body = drawing.first_mark(truffle)
+  inside = labels.filter(((_, box)) => box.corners().all(at => body.encloses(at)))
+  rim = truffle.marks.first_where(at => drawing.marks[at].stroke is not none)
+    else panic("it has a rim")
+  Truffle {
+    words: only(inside, "label in a truffle").0,
+    colour: stroke_colour(drawing.marks[rim]),
+    body,
+  }
+}
+
+// Where a root ends, and the tree from whose taproot it starts.
+fn root_tip(trees: [Tree], root: Mark) -> (Point, End) {
+  path = spine(root)
+  owner = trees.find_where(tree => tree.taproot.any(at => at.distance(path[0]) < 25.0))
+    else panic("a root grows from a taproot")
+  (path[path.size - 1], :tree(owner))
+}
+
+fn Forest.end_at(self, at: Point, tips: [(Point, End)]) -> End? {
+  if tips.first_where(((tip, _)) => tip.distance(at) < 1.0) is some((_, tree)) { return tree }
+  :truffle(try @truffles.find_where(truffle => truffle.body.encloses(at)))
+}
+
+// Each of the key's samples has its amount just to its right, and they all have to agree.
+fn width_of_a_penny(samples: [Mark], labels: [(Text, Rect)]) -> F64 {
+  widths = samples.map(sample => {
+    beside = sample.paths[0][1].shifted(25.0, 0.0)
+    (words, _) = only(labels.filter(((_, box)) => box.holds(beside)), "amount by a sample")
+    (pence, _) = money.parse(words) else panic("a sample's label is an amount")
+    sample.width / F64(pence)
+  })
+
+  expect not widths.is_empty()
+  for width in widths { expect (width / widths[0] - 1.0).abs() < 1e-14 }
+  widths[0]
+}
