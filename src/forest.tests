@@ -5,7 +5,14 @@ import ./geometry { Point, Rect, point }
 import ./money
 import ./svg { Drawing, Mark, Part }
 
-pub data Tree { name: Text, colour: Color, taproot: List<Point> }
+pub data Tree {
+  name: Text,
+  words: Text,  // all of the label over its crown
+  colour: Color,
+  crown_area: F64,
+  taproot: List<Point>,
+  knots: List<Text>,  // what they say, from the top down
+}
 
 pub type End = tree(Size) | truffle(Size)
 
@@ -81,23 +88,30 @@ fn read_tree(drawing: Drawing, crown: Mark, labels: [(Text, Rect)]) -> Tree {
   trunks = drawing.parts_of("trunk").map(trunk => drawing.first_mark(trunk).bounds)
   trunk = only(trunks.filter(box => crown.encloses(point(box.centre().x, box.top))), "trunk")
   taproots = drawing.parts_of("taproot").map(taproot => spine(drawing.first_mark(taproot)))
+  taproot = only(taproots.filter(path => trunk.grown(1.0).holds(path[0])), "taproot")
+  knots = drawing.parts_of("knot")
+    .map(knot => drawing.first_mark(knot))
+    .filter(knot => taproot.any(at => knot.encloses(at)))
+    .sorted_by(knot => knot.bounds.top)
   Tree {
     name: words.cut_text(" paid ").0,
+    words,
     colour: stroke_colour(crown),
-    taproot: only(taproots.filter(path => trunk.grown(1.0).holds(path[0])), "taproot"),
+    crown_area: geometry.area_of(crown.paths[0]),
+    taproot,
+    knots: knots.map(knot => words_in(knot, labels)),
   }
+}
+
+fn words_in(shape: Mark, labels: [(Text, Rect)]) -> Text {
+  only(labels.filter(((_, box)) => box.corners().all(at => shape.encloses(at))), "label inside").0
 }
 
 fn read_truffle(drawing: Drawing, truffle: Part, labels: [(Text, Rect)]) -> Truffle {
   body = drawing.first_mark(truffle)
-  inside = labels.filter(((_, box)) => box.corners().all(at => body.encloses(at)))
   rim = truffle.marks.first_where(at => drawing.marks[at].stroke is not none)
     else panic("it has a rim")
-  Truffle {
-    words: only(inside, "label in a truffle").0,
-    colour: stroke_colour(drawing.marks[rim]),
-    body,
-  }
+  Truffle { words: words_in(body, labels), colour: stroke_colour(drawing.marks[rim]), body }
 }
 
 // Where a root ends, and the tree from whose taproot it starts.

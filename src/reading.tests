@@ -3,10 +3,10 @@
 import ./bands { Band }
 import ./expenses
 import ./forest { Forest, squeezed }
-import ./geometry { Rect }
+import ./geometry { Rect, point }
 import ./invent
 import ./parties { Headcount, Purchase, Purchases, Wording, party_named }
-import ./party { Party }
+import ./party { Party, Person }
 import ./picture
 import ./settle { Repayment }
 import ./svg { Drawing, Mark, Part, is_inside }
@@ -113,6 +113,64 @@ fn expect_payers_colours(seen: Forest) {
   for cord in seen.cords { expect seen.trees.all(tree => tree.colour != cord.colour) }
 }
 
+fn tree_of(party: Party, person: Person, seen: Forest) -> forest.Tree {
+  seen.trees.first_where(tree => squeezed(tree.name) == squeezed(party.names[person]))
+    else panic("everyone has a tree")
+}
+
+fn spent(party: Party, person: Person) -> Int {
+  party.bills.filter(bill => bill.payer == person).sum(bill => bill.amount)
+}
+
+// A tree says what its owner paid, its knots repeat their name, and the last says where they stand.
+fn expect_true_trees(party: Party, seen: Forest) {
+  expect seen.trees.size == party.names.size
+  for person, balance in party.balances() {
+    (name, tree) = (party.names[person], tree_of(party, person, seen))
+    expect squeezed(tree.words)
+      == squeezed("{name} paid {party.currency.format(spent(party, person))}")
+    amount = party.currency.format(balance.abs())
+    verdict = ["owes {amount}", "is square", "is owed {amount}"][balance.sign() + 1]
+    beds = party.bills.size.ceil_div(8)
+    expect tree.knots.map(words => squeezed(words))
+      == List.filled(beds - 1, squeezed(name)) + [squeezed("{name} {verdict}")]
+  }
+}
+
+// The SVG rounds a crown's outline to tenths of a pixel, which can move its area by a thousandth.
+fn expect_crowns_in_order(party: Party, seen: Forest) {
+  crowns = List.filled_by(
+    party.names.size,
+    person => (spent(party, person), tree_of(party, person, seen).crown_area),
+  )
+  for (more, larger) in crowns {
+    for (less, smaller) in crowns {
+      if more > less { expect larger > 0.999 * smaller }
+
+      // The biggest spender's is plainly the biggest.
+      if less < more / 2 and crowns.all(((other, _)) => other <= more) {
+        expect larger > 1.5 * smaller
+      }
+    }
+  }
+}
+
+// The nearest cord over a cord's label is its own, and every cord is deeper than every truffle.
+fn expect_cords_in_place(drawing: Drawing, seen: Forest) {
+  for cord in seen.cords {
+    box = drawing.bounds(label_starting(drawing, cord.tooltip))
+    over = Rect.around(point(box.centre().x, box.top - 100.0), 40.0, 200.0)
+    depths = seen.cords.filter_map(each => {
+      spots = drawing.marks[each.mark].paths[0].filter(at => over.holds(at))
+      (try spots.map(at => at.y).max(), each.mark)
+    })
+
+    expect depths.max()?.1 == cord.mark
+    top = geometry.bounds_of(drawing.marks[cord.mark].paths[0]).top
+    expect seen.truffles.all(truffle => truffle.body.bounds.bottom < top)
+  }
+}
+
 fn expect_well_drawn(party: Party, title: Str = "Settling Up Underground", seed: Int = 0) {
   repayments = settle.repayments(party)
   drawing = svg.read(picture.draw(party, repayments, title, seed))
@@ -122,6 +180,9 @@ fn expect_well_drawn(party: Party, title: Str = "Settling Up Underground", seed:
   seen = forest.read(drawing)
   expect_true_flows(party, repayments, seen)
   expect_payers_colours(seen)
+  expect_true_trees(party, seen)
+  expect_crowns_in_order(party, seen)
+  expect_cords_in_place(drawing, seen)
 }
 
 // Everyone's name is different, so that a reader can tell whose tree is whose.
