@@ -1,7 +1,8 @@
 // Works out what a drawing says, as a person would: by following each thread to whatever it
 // touches, reading the label there, and measuring the thread against the key.
 import colors { Color }
-import ./geometry { Point, Rect, point }
+import ./bands { Band }
+import ./geometry { Point, Rect, heading, point }
 import ./money
 import ./svg { Drawing, Mark, Part }
 
@@ -16,12 +17,22 @@ pub data Tree {
 
 pub type End = tree(Size) | truffle(Size)
 
-// A thread or a cord. `mark` is its place in the drawing.
-pub data Flow { from: End, to: End, pence: F64, colour: Color, tooltip: Text, mark: Size }
+// A thread or a cord. `mark` is its place in the drawing, and `arrows` are those of its arrows.
+pub data Flow {
+  from: End,
+  to: End,
+  pence: F64,
+  colour: Color,
+  tooltip: Text,
+  mark: Size,
+  arrows: Size?,
+}
 
 pub data Truffle { words: Text, colour: Color, body: Mark, threads: List<Flow> = [] }
 
 pub data Forest { trees: List<Tree>, truffles: List<Truffle>, cords: List<Flow> = [] }
+
+pub fn Forest.flows(self) -> List<Flow> { @truffles.flat_map(truffle => truffle.threads) + @cords }
 
 pub fn Forest.name(self, end: End) -> Text {
   match end {
@@ -61,17 +72,42 @@ pub fn read(drawing: Drawing) -> Forest {
   }
 
   penny = width_of_a_penny(samples, labels)
-  for (part, from, to) in joined {
+  all_arrows = drawing.parts_of("arrows").flat_map(part => part.marks)
+  for (part, start, end) in joined {
     mark = drawing.first_mark(part)
     (pence, colour) = (mark.width / penny, stroke_colour(mark))
-    flow = Flow { from, to, pence, colour, tooltip: part.words, mark: part.marks[0] }
+    line = Band { path: mark.paths[0], width: mark.width }
+    arrows = all_arrows.first_where(at => is_strung_on(drawing.marks[at], line))
+    is_reversed = arrows is some(at) and points_back(drawing.marks[at], line)
+    (from, to) = if is_reversed { (end, start) } else { (start, end) }
+    flow = Flow { from, to, pence, colour, tooltip: part.words, mark: part.marks[0], arrows }
     match (from, to) {
       (:truffle(at), _) | (_, :truffle(at)) => forest.truffles[at].threads.push(flow)
       else => forest.cords.push(flow)
     }
   }
 
+  expect forest.flows().filter_map(flow => flow.arrows).sorted() == all_arrows
   forest
+}
+
+// An arrow is three points, with its tip in the middle.
+fn is_strung_on(arrows: Mark, line: Band) -> Bool {
+  arrows.paths.all(arrow => line.heading_at(arrow[1], 0.2) is not none)
+}
+
+// Whether the arrows point against the way that the line was drawn. They all have to agree.
+fn points_back(arrows: Mark, line: Band) -> Bool {
+  alignments = arrows.paths.map(arrow => {
+    [left, tip, right] = arrow else panic("an arrow has two barbs")
+    along = line.heading_at(tip, 0.2) else panic("an arrow is on its line")
+    pointing = heading(left.towards(right, 0.5), tip)
+    pointing.x * along.x + pointing.y * along.y
+  })
+
+  is_back = alignments.all(each => each < -0.7)
+  expect is_back or alignments.all(each => each > 0.7)
+  is_back
 }
 
 // The middle line of a root's outline, which goes down one side and back up the other.

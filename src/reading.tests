@@ -102,6 +102,13 @@ fn texts(seen: Forest, flows: [forest.Flow]) -> List<Text> {
     .sorted()
 }
 
+// Money leaves a tree under arrows, which are what `expect_true_flows` took its direction from.
+fn expect_arrows(seen: Forest) {
+  for flow in seen.flows() {
+    if flow.from is :tree(_) { expect flow.arrows is not none }
+  }
+}
+
 // A truffle and all of its threads have the colour of the tree that feeds it, and of no other.
 fn expect_payers_colours(seen: Forest) {
   for truffle in seen.truffles {
@@ -179,6 +186,7 @@ fn expect_well_drawn(party: Party, title: Str = "Settling Up Underground", seed:
 
   seen = forest.read(drawing)
   expect_true_flows(party, repayments, seen)
+  expect_arrows(seen)
   expect_payers_colours(seen)
   expect_true_trees(party, seen)
   expect_crowns_in_order(party, seen)

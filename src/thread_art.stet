@@ -37,7 +37,8 @@ pub fn Flow.arrows(self, scale: Scale, step: F64) -> Html {
   half = if is_thick { min(0.32 * width, 11.0) } else { width / 2.0 + 3.5 }
   arrows = stations(@path, step)
     .map(each => path_data([each.offset(-half, -half), each.at, each.offset(-half, half)]))
-  chalk.stroke(arrows.join(""), if is_thick { chalk.slate } else { @colour }, 2.2, 0.85)
+  colour = if is_thick { chalk.slate } else { @colour }
+  chalk.part("arrows", [chalk.stroke(arrows.join(""), colour, 2.2, 0.85)])
 }
 
 // The fuzz and grain that make a thread look fungal. They would drown a faint one.
