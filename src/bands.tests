@@ -41,11 +41,11 @@ pub fn distance_to_segment(at: Point, a: Point, b: Point) -> F64 {
   )
 }
 
-// The way that the band runs at a point, if that's within `reach` of its middle line.
-pub fn Band.heading_at(self, at: Point, reach: F64) -> Point? {
+// The way that a path runs at a point, if that's within `reach` of it.
+pub fn heading_near(path: [Point], at: Point, reach: F64) -> Point? {
   near = Rect.around(at, 2.0 * reach, 2.0 * reach)
-  for step in 1..@path.size {
-    (a, b) = (@path[step - 1], @path[step])
+  for step in 1..path.size {
+    (a, b) = (path[step - 1], path[step])
     if max(a.x, b.x) < near.left or min(a.x, b.x) > near.right { continue }
     if max(a.y, b.y) < near.top or min(a.y, b.y) > near.bottom { continue }
     if a != b and distance_to_segment(at, a, b) <= reach { return heading(a, b) }

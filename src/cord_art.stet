@@ -26,7 +26,7 @@ pub fn draw(edit rng: Rng, cords: [Cord], scale: Scale) -> List<Html> {
       if quarter % 4 == 3
           and each.at.distance(end) >= room
           and not routes.has_other_near(at, each.at, room) {
-        marks.append(sugar_cube(edit rng, each.at, radius))
+        marks.push(chalk.part("sugar", sugar_cube(edit rng, each.at, radius)))
       }
     }
   }

@@ -1,7 +1,7 @@
 // Works out what a drawing says, as a person would: by following each thread to whatever it
 // touches, reading the label there, and measuring the thread against the key.
 import colors { Color }
-import ./bands { Band }
+import ./bands { heading_near }
 import ./geometry { Point, Rect, heading, point }
 import ./money
 import ./svg { Drawing, Mark, Part }
@@ -76,7 +76,7 @@ pub fn read(drawing: Drawing) -> Forest {
   for (part, start, end) in joined {
     mark = drawing.first_mark(part)
     (pence, colour) = (mark.width / penny, stroke_colour(mark))
-    line = Band { path: mark.paths[0], width: mark.width }
+    line = mark.paths[0]
     arrows = all_arrows.first_where(at => is_strung_on(drawing.marks[at], line))
     is_reversed = arrows is some(at) and points_back(drawing.marks[at], line)
     (from, to) = if is_reversed { (end, start) } else { (start, end) }
@@ -92,15 +92,15 @@ pub fn read(drawing: Drawing) -> Forest {
 }
 
 // An arrow is three points, with its tip in the middle.
-fn is_strung_on(arrows: Mark, line: Band) -> Bool {
-  arrows.paths.all(arrow => line.heading_at(arrow[1], 0.2) is not none)
+fn is_strung_on(arrows: Mark, line: [Point]) -> Bool {
+  arrows.paths.all(arrow => heading_near(line, arrow[1], 0.2) is not none)
 }
 
 // Whether the arrows point against the way that the line was drawn. They all have to agree.
-fn points_back(arrows: Mark, line: Band) -> Bool {
+fn points_back(arrows: Mark, line: [Point]) -> Bool {
   alignments = arrows.paths.map(arrow => {
     [left, tip, right] = arrow else panic("an arrow has two barbs")
-    along = line.heading_at(tip, 0.2) else panic("an arrow is on its line")
+    along = heading_near(line, tip, 0.2) else panic("an arrow is on its line")
     pointing = heading(left.towards(right, 0.5), tip)
     pointing.x * along.x + pointing.y * along.y
   })

@@ -50,9 +50,10 @@ const chalk_box: List<Text> = [
 ]
 
 // When the box runs out, hues step by the golden angle, which keeps them as far apart as it can.
+// Any darker, and the blues would be lost on the slate.
 fn colour(rank: Size) -> Text {
   if rank < chalk_box.size { return chalk_box[rank] }
-  "hsl({(F64(rank) * 137.508 % 360.0).to_fixed(1)},70%,{[58, 80, 68][rank % 3]}%)"
+  "hsl({(F64(rank) * 137.508 % 360.0).to_fixed(1)},70%,{[66, 82, 74][rank % 3]}%)"
 }
 
 // Every species is scaled to cover exactly `area`, so a wide one can't outdo a bigger spender's.

@@ -1,4 +1,7 @@
+import colors { Color }
+import ./chalk
 import ./party { Bill }
+import ./sight
 
 fn spenders(amounts: [u32]) -> Party {
   var party = Party.new(List.filled_by(amounts.size, person => "Guest {person}"), :pound)
@@ -24,3 +27,23 @@ test "the biggest spender is the one oak, in the middle" {
 }
 
 expect Set.of(List.filled_by(1000, rank => colour(rank))).size == 1000
+
+fn parsed(text: Str) -> Color { colors.parse(text) else panic("it's a colour") }
+
+test "every chalk stands out from the slate" {
+  for rank in 0..1000 {
+    expect sight.contrast_between(parsed(colour(rank)), parsed(chalk.slate)) >= sight.least_contrast
+  }
+}
+
+// In Oklab, two colours that are 0.02 apart can just be told apart.
+test "the first ten chalks are easy to tell from each other, and from a cord" {
+  chalks = (List.filled_by(10, rank => colour(rank)) + ["{chalk.gold}"]).map(
+    each => parsed(each).to_oklab()
+  )
+  for at, (l, a, b) in chalks {
+    for other in chalks[..at] {
+      expect ((l - other.0).powi(2) + (a - other.1).powi(2) + (b - other.2).powi(2)).sqrt() > 0.06
+    }
+  }
+}

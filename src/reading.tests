@@ -9,6 +9,7 @@ import ./parties { Headcount, Purchase, Purchases, Wording, party_named }
 import ./party { Party, Person }
 import ./picture
 import ./settle { Repayment }
+import ./sight
 import ./svg { Drawing, Mark, Part, is_inside }
 
 // Whether any of a mark's lines or edges comes within a pixel of the box.
@@ -191,6 +192,7 @@ fn expect_well_drawn(party: Party, title: Str = "Settling Up Underground", seed:
   expect_true_trees(party, seen)
   expect_crowns_in_order(party, seen)
   expect_cords_in_place(drawing, seen)
+  sight.expect_visible(drawing, seen)
 }
 
 // Everyone's name is different, so that a reader can tell whose tree is whose.
@@ -233,7 +235,10 @@ const week_away = """
 
 test "a week's holiday with one large bill is well drawn" {
   set_time_limit(120s)
-  expect_well_drawn(party_from(week_away))
+  party = party_from(week_away)
+  expect_well_drawn(party)
+  drawing = svg.read(picture.draw(party, settle.repayments(party), "", 0))
+  expect 2 * drawing.parts_of("trail").size > drawing.parts_of("money").size
 }
 
 test "the smallest parties and the largest amount are well drawn, with a title or without" {

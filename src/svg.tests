@@ -8,12 +8,15 @@ pub data Paint { colour: Color, opacity: F64 }
 
 // One shape, in the picture's own pixels. A gradient or a pattern counts as no paint.
 pub data Mark {
+  class: Text,   // that of the part that it's in, if any
   source: Text,  // its path data, or its text if it's typeset
   paths: List<List<Point>>,
   bounds: Rect,  // around all of its ink
   fill: Paint?,
   stroke: Paint?,
   width: F64,
+  is_round: Bool,  // whether its ends are, which is what turns a dash of no length into a dot
+  dashes: List<F64>,
 }
 
 // The marks of an element that has a class, or of a label, whose class is "label".
@@ -30,6 +33,7 @@ pub data Drawing {
   clip: Rect? = none,
   marks: List<Mark> = [],
   parts: List<Part> = [],
+  washes: List<F64> = [],  // how much each gradient's stop, and the grain, hides of what's under it
 }
 
 // Where the two axes and the origin end up.
@@ -47,7 +51,10 @@ data Style {
   stroke: Color? = none,
   stroke_opacity: F64 = 1.0,
   width: F64 = 1.0,
+  is_round: Bool = false,
+  dashes: List<F64> = [],
   part: Size? = none,
+  tile_area: F64? = none,    // that of the pattern that it's in
   is_defined: Bool = false,  // whether it's in <defs>, and so isn't painted
 }
 
@@ -98,7 +105,12 @@ fn Drawing.begin(edit self, tag: Tag, outer: Style) -> Style {
       @add("", [sample(12, t => centre.plus(polar(radius, t * 6.283)))], style)
     }
     "ellipse" => expect style.fill is none and style.stroke is none
-    "g" | "text" | "title" | "clippath" | "pattern" | "radialgradient" | "stop" => {}
+    "stop" => @washes.push(number(tag, "stop-opacity"))
+    "pattern" => {
+      style.tile_area = number(tag, "width") * number(tag, "height")
+      @washes.push(0.0)
+    }
+    "g" | "text" | "title" | "clippath" | "radialgradient" => {}
     else => panic("the tests can't read <{tag.name}>")
   }
 
@@ -106,18 +118,31 @@ fn Drawing.begin(edit self, tag: Tag, outer: Style) -> Style {
 }
 
 fn Drawing.add(edit self, source: Str, outlines: [List<Point>], style: Style) {
+  if style.tile_area is some(tile) {
+    expect style.fill is none
+    ink = outlines.sum(path => (length(path) + style.width) * style.width)
+    @washes[@washes.size - 1] += ink * style.stroke_opacity / tile
+  }
+
   if outlines.is_empty() or style.is_defined or (style.fill else style.stroke) is none { return }
   paths = outlines.map(path => path.map(at => style.transform.place(at)))
   width = if style.stroke is none { 0.0 } else { style.width * style.transform.x.length() }
   if style.part is some(part) { @parts[part].marks.push(@marks.size) }
   @marks.push(Mark {
+    class: style.part.map(part => @parts[part].class) else "",
     source,
     bounds: bounds_of(paths.join([])).grown(width / 2.0),
     paths,
     fill: style.fill.map(colour => Paint { colour, opacity: style.fill_opacity }),
     stroke: style.stroke.map(colour => Paint { colour, opacity: style.stroke_opacity }),
     width,
+    is_round: style.is_round,
+    dashes: style.dashes,
   })
+}
+
+fn length(path: [Point]) -> F64 {
+  List.filled_by(path.size - 1, at => path[at].distance(path[at + 1])).sum()
 }
 
 fn Style.with_attributes(self, tag: Tag) -> Style {
@@ -130,7 +155,9 @@ fn Style.with_attributes(self, tag: Tag) -> Style {
       "stroke" => style.stroke = colour(value)
       "stroke-opacity" => style.stroke_opacity = number(tag, name)
       "stroke-width" => style.width = number(tag, name)
-      "stroke-linecap" | "stroke-dasharray" | "clip-path" => {}
+      "stroke-linecap" => style.is_round = value == "round"
+      "stroke-dasharray" => style.dashes = numbers(value)
+      "clip-path" => expect value == "url(#slate)"
       "d" | "cx" | "cy" | "r" | "rx" | "ry" | "x" | "y" | "width" | "height" | "viewbox" => {}
       "font-family" | "font-size" | "textlength" | "lengthadjust" => {}
       "xmlns" | "id" | "class" | "role" | "aria-label" | "pointer-events" => {}
@@ -157,10 +184,8 @@ pub fn colour(value: Str) -> Color? {
 // The viewer chooses the font, so this allows for tall letters and for deep ones.
 fn typeset_box(tag: Tag) -> List<Point> {
   (start, size) = (point(number(tag, "x"), number(tag, "y")), number(tag, "font-size"))
-  (length, up, down) = (number(tag, "textlength"), -size, 0.3 * size)
-  [(0.0, up), (length, up), (length, down), (0.0, down), (0.0, up)].map(
-    ((x, y)) => start.shifted(x, y)
-  )
+  (wide, up, down) = (number(tag, "textlength"), -size, 0.3 * size)
+  [(0.0, up), (wide, up), (wide, down), (0.0, down), (0.0, up)].map(((x, y)) => start.shifted(x, y))
 }
 
 fn Transform.turn(self, by: Point) -> Point { @x.times(by.x).plus(@y.times(by.y)) }

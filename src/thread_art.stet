@@ -13,7 +13,7 @@ pub fn Flow.draw(self, scale: Scale) -> List<Html> {
   (path, width) = (path_data(@path), scale.pixels(@amount))
   var marks = List<Html>()
   marks.push(
-    "<path d='{path}' stroke='{chalk.slate}' stroke-width='{chalk.number(max(width, 2.0) + 7.0)}' stroke-linecap='butt'/>\n"
+    "<path class='margin' d='{path}' stroke='{chalk.slate}' stroke-width='{chalk.number(max(width, 2.0) + 7.0)}' stroke-linecap='butt'/>\n"
   )
   marks.push(
     "<path class='money' d='{path}' stroke='{@colour}' stroke-width='{scale.exact_pixels(@amount)}' stroke-linecap='butt'><title>{@tooltip}</title></path>\n"
@@ -61,5 +61,8 @@ pub fn Flow.fuzz(self, edit rng: Rng, scale: Scale) -> Html {
     }
   }
 
-  "{chalk.stroke(hairs, @colour, 1.0, 0.65)}{chalk.stroke(fibres, chalk.white, 1.2, 0.3)}"
+  chalk.part("fuzz", [
+    chalk.stroke(hairs, @colour, 1.0, 0.65),
+    chalk.stroke(fibres, chalk.white, 1.2, 0.3),
+  ])
 }
