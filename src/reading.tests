@@ -179,6 +179,31 @@ fn expect_cords_in_place(drawing: Drawing, seen: Forest) {
   }
 }
 
+// Every cord is strung with sugar, and there's none anywhere else.
+fn expect_sugar_on_cords(drawing: Drawing, seen: Forest) {
+  strung = drawing.parts_of("sugar").map(cube => {
+    centre = drawing.bounds(cube).centre()
+    seen.cords.find_where(
+      cord => bands.heading_near(drawing.marks[cord.mark].paths[0], centre, 1.0) is not none
+    ) else panic("a cube is on a cord")
+  })
+
+  expect Set.of(strung).size == seen.cords.size
+}
+
+// The title adds up the party, and the key only explains what's there.
+fn expect_true_captions(party: Party, title: Str, drawing: Drawing, seen: Forest) {
+  (friends, bills) =
+    (party.names.size.with_noun("friend", "friends"), party.bills.size.with_noun("bill", "bills"))
+  total = party.currency.format(party.bills.sum(bill => bill.amount))
+  heading = squeezed("{title} {friends}, {bills}, {total} in all")
+  expect drawing.parts_of("label").any(label => squeezed(label.words) == heading)
+
+  notes = label_starting(drawing, "Thickness is money.").words
+  expect notes.contains("Pass the sugar") == not seen.cords.is_empty()
+  expect notes.contains("Dots mark") == not drawing.parts_of("trail").is_empty()
+}
+
 fn expect_well_drawn(party: Party, title: Str = "Settling Up Underground", seed: Int = 0) {
   repayments = settle.repayments(party)
   drawing = svg.read(picture.draw(party, repayments, title, seed))
@@ -192,6 +217,8 @@ fn expect_well_drawn(party: Party, title: Str = "Settling Up Underground", seed:
   expect_true_trees(party, seen)
   expect_crowns_in_order(party, seen)
   expect_cords_in_place(drawing, seen)
+  expect_sugar_on_cords(drawing, seen)
+  expect_true_captions(party, title, drawing, seen)
   sight.expect_visible(drawing, seen)
 }
 

@@ -170,12 +170,16 @@ pub fn expect_visible(drawing: Drawing, seen: Forest) {
   layers = Layers.new(drawing)
   expect_legible_labels(drawing, layers)
 
+  // This takes in the key's samples.
+  for part in drawing.parts_of("money") {
+    expect contrast(drawing.first_mark(part), slate_colour(drawing)) >= least_contrast
+    expect_narrow_margin(drawing, part.marks[0])
+  }
+
   var lines = List<Band>()
   for flow in seen.flows() {
     ink = ink_of(drawing, flow.mark)
     mark = drawing.marks[ink]
-    expect contrast(mark, slate_colour(drawing)) >= least_contrast
-    expect_narrow_margin(drawing, flow.mark)
     expect_in_view(
       drawing,
       layers,
