@@ -10,7 +10,7 @@ pub data Tree {
   name: Text,
   words: Text,  // all of the label over its crown
   colour: Color,
-  crown_area: F64,
+  crown: List<Point>,
   taproot: List<Point>,
   knots: List<Text>,  // what they say, from the top down
 }
@@ -133,7 +133,7 @@ fn read_tree(drawing: Drawing, crown: Mark, labels: [(Text, Rect)]) -> Tree {
     name: words.cut_text(" paid ").0,
     words,
     colour: stroke_colour(crown),
-    crown_area: geometry.area_of(crown.paths[0]),
+    crown: crown.paths[0],
     taproot,
     knots: knots.map(knot => words_in(knot, labels)),
   }

@@ -3,7 +3,7 @@
 import ./bands { Band }
 import ./expenses
 import ./forest { Forest, squeezed }
-import ./geometry { Rect, point }
+import ./geometry { Rect, area_of, point }
 import ./invent
 import ./parties { Headcount, Purchase, Purchases, Wording, party_named }
 import ./party { Party, Person }
@@ -145,19 +145,20 @@ fn expect_true_trees(party: Party, seen: Forest) {
   }
 }
 
-// The SVG rounds a crown's outline to tenths of a pixel, which can move its area by a thousandth.
 fn expect_crowns_in_order(party: Party, seen: Forest) {
   crowns = List.filled_by(
     party.names.size,
-    person => (spent(party, person), tree_of(party, person, seen).crown_area),
+    person => (spent(party, person), tree_of(party, person, seen).crown),
   )
   for (more, larger) in crowns {
     for (less, smaller) in crowns {
-      if more > less { expect larger > 0.999 * smaller }
+      // The SVG rounds to tenths of a pixel, which moves an outline by up to 0.071 of one.
+      rounding = 0.071 * (svg.length(larger) + svg.length(smaller))
+      if more > less { expect area_of(larger) + rounding > area_of(smaller) }
 
       // The biggest spender's is plainly the biggest.
       if less < more / 2 and crowns.all(((other, _)) => other <= more) {
-        expect larger > 1.5 * smaller
+        expect area_of(larger) > 1.5 * area_of(smaller)
       }
     }
   }
@@ -291,6 +292,14 @@ test "a truffle's specks keep clear of its label" {
   ]
   purchases = bills.map(((what, amount)) => Purchase { what, amount, payer: 0, sharers: 0 })
   expect_well_drawn(party_of(2, :unbroken, purchases), "I", 107)
+}
+
+test "beside a huge bill, a few pence change a crown by no more than rounding does" {
+  expect_well_drawn(party_of(8, :short, [
+    Purchase { what: :long, amount: 64, payer: 50, sharers: 134 },
+    Purchase { what: :typeset, amount: 119_999_999, payer: 53, sharers: 18 },
+    Purchase { what: :usual, amount: 64, payer: 54, sharers: 98 },
+  ]))
 }
 
 test "a long holiday is well drawn, in every bed" {

@@ -141,7 +141,7 @@ fn Drawing.add(edit self, source: Str, outlines: [List<Point>], style: Style) {
   })
 }
 
-fn length(path: [Point]) -> F64 {
+pub fn length(path: [Point]) -> F64 {
   List.filled_by(path.size - 1, at => path[at].distance(path[at + 1])).sum()
 }
 
