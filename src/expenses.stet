@@ -29,6 +29,13 @@ type Tally {
   entries: List<Entry> = [],
 }
 
+pub fn decode(bytes: [u8]) -> Str {
+  if bytes.utf8() is some(text) { return text }
+  line =
+    bytes.split('\n').list().find_where(line => line.utf8() is none) else panic("one isn't UTF-8")
+  fail Problem { line: line + 1, message: "the file isn't UTF-8 text" }
+}
+
 pub fn read(text: Str) -> Party {
   tally = read_rows(text) catch csv.ParseError(e) {
     fail Problem { line: e.line, message: "{e.kind.message()}" }
@@ -39,10 +46,11 @@ pub fn read(text: Str) -> Party {
 
 fn read_rows(text: Str) -> Tally {
   var rows = csv.named_reader(text, csv.guess_separator(text)), tally = Tally {}
-  what = find_column(rows.names, :what)
-  amount = find_column(rows.names, :amount)
-  payer = find_column(rows.names, :payer)
-  sharers = find_column(rows.names, :sharers)
+  header_line = rows.line
+  what = find_column(rows.names, header_line, :what)
+  amount = find_column(rows.names, header_line, :amount)
+  payer = find_column(rows.names, header_line, :payer)
+  sharers = find_column(rows.names, header_line, :sharers)
   while rows.next() {
     cells = rows.row.map(cell => tidy(cell))
     if cells.all(cell => cell.is_empty()) { continue }
@@ -54,7 +62,7 @@ fn read_rows(text: Str) -> Tally {
     entry = Entry {
       what: cells[what],
       amount: tally.read_amount(cells[amount], line),
-      payer: tally.read_payer(cells[payer], line),
+      payer: tally.read_payer(rows.row[payer], line),
       sharers: tally.read_sharers(rows.row[sharers], line),
     }
 
@@ -62,13 +70,13 @@ fn read_rows(text: Str) -> Tally {
   }
 
   if tally.entries.is_empty() {
-    fail Problem { line: 1, message: "no bills follow the header" }
+    fail Problem { line: header_line, message: "no bills follow the header" }
   }
 
   tally
 }
 
-fn find_column(header: [Text], column: Column) -> Size {
+fn find_column(header: [Text], line: Int, column: Column) -> Size {
   var found = List<Size>()
   for at, heading in header {
     if column.headings.split('|').has(tidy(heading.replace("_", " ")).lower_ascii()) {
@@ -76,10 +84,8 @@ fn find_column(header: [Text], column: Column) -> Size {
     }
   }
 
-  [at] = found else fail Problem {
-    line: 1,
-    message: "the header needs exactly one '{column.heading()}' column",
-  }
+  [at] = found
+    else fail Problem { line, message: "the header needs exactly one '{column.heading()}' column" }
 
   at
 }

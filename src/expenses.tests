@@ -68,3 +68,105 @@ test "a damaged file is read or refused, and never crashes" (position: u16, new_
   party = read(input.utf8_lossy()) catch Problem(_) { return }
   expect party.balances().sum() == 0
 }
+
+expect problem("\n\nwhat,amount,paid by\n") == "3: the header needs exactly one 'shared by' column"
+
+test "two payers on separate lines of a cell aren't taken for one" {
+  expect problem(header + "Tea,1,\"Ann\nBob\",Cy") == "2: a bill needs exactly one payer"
+}
+
+// A file is generated as values, written out in one of many styles, and read by a plain model.
+table Guest | spellings: Str {
+  ann       | "Ann/ANN/ann"
+  bob       | "Bob/bob/BOB"
+  mary_jo   | "Mary Jo/mary   jo/MARY\u{a0}JO"
+  zoe       | "Zoë/ZOË/zoe\u{308}"
+  allan     | "Allan/allan/ALLAN"
+}
+
+type Choice = Int where 0 <= it <= 2
+data Mention { guest: Guest, spelling: Choice }
+type Mentions = List<Mention> where it.size <= 4
+
+data Purchase { pence: u32, payer: Mention, sharers: Mentions, everyone: Choice? }
+type Written = bill(Purchase) | blank_line | empty_cells
+type Sheet = List<Written> where it.size <= 12
+
+data Manner { cell_mark: Choice, name_mark: Choice, first_column: u8, is_windows: Bool }
+
+fn Mention.text(self) -> Str { @guest.spellings.split('/').list()[@spelling] }
+
+fn Manner.line(self, cells: [Text]) -> Text {
+  turned = List.filled_by(5, at => "\"{cells[(at + Int(@first_column)) % 5]}\"")
+  turned.join([",", ";", "\t"][@cell_mark]) + if @is_windows { "\r\n" } else { "\n" }
+}
+
+fn Manner.write(self, sheet: Sheet) -> Text {
+  var text = @line(["what", "amount", "paid by", "shared by", "date"])
+  for at, written in sheet {
+    text.add(match written {
+      :blank_line => "\n"
+      :empty_cells => @line(["", " ", "", "", ""])
+      :bill(Purchase { pence, payer, sharers, everyone }) => {
+        var names = sharers.map(each => " {each.text()}")
+        if everyone is some(word) {
+          names.insert(at % (names.size + 1), ["everyone", "Everybody", "ALL"][word])
+        }
+
+        amount = "{pence / 100}.{(pence % 100).zero_pad(2)}"
+        @line([
+          " Bill  {at}",
+          amount,
+          payer.text(),
+          names.join([";", ", ", "|"][@name_mark]),
+          "1 May",
+        ])
+      }
+    })
+  }
+
+  text
+}
+
+test "any sheet is read as a plain model reads it" (sheet: Sheet, manner: Manner) {
+  var bills = List<(Size, Purchase)>(), first_mentions = Map<Guest, Text>()
+  for at, written in sheet {
+    :bill(bill) = written else continue
+    if Set.of(bill.sharers.map(each => each.guest)).size < bill.sharers.size {
+      expect read(manner.write(sheet)) fails Problem(refusal) and refusal.line == at + 2
+      return
+    }
+
+    bills.push((at, bill))
+    for each in [bill.payer] + bill.sharers {
+      _ = first_mentions.get_or_insert(each.guest, unicode.words(each.text()).join(" "))
+    }
+  }
+
+  if bills.is_empty() {
+    expect read(manner.write(sheet)) fails Problem { line: 1, .. }
+    return
+  }
+
+  party = read(manner.write(sheet))
+  expect party.names == first_mentions.values() and party.bills.size == bills.size
+  var odd_pennies = Map.of(Guest.all, guest => (guest, 0))
+  for number, (at, bill) in bills {
+    is_for_all = bill.everyone is not none or bill.sharers.is_empty()
+    sharers = if is_for_all { first_mentions.keys() } else { bill.sharers.map(each => each.guest) }
+    var owed = Map.of(sharers, guest => (guest, Int(bill.pence) / sharers.size))
+    var waiting = copy sharers
+    for _ in 0..Int(bill.pence) % sharers.size {
+      guest =
+        waiting.remove(waiting.find_min_by(guest => odd_pennies[guest]) else panic("one is left"))
+      owed[guest] += 1
+      odd_pennies[guest] += 1
+    }
+
+    got = party.bills[number]
+    expect (got.what, got.amount) == ("Bill {at}", Int(bill.pence))
+    expect party.names[got.payer] == first_mentions[bill.payer.guest]
+    expect shares(party, number).sorted()
+      == owed.map((guest, pence) => "{first_mentions[guest]} {pence}").sorted()
+  }
+}

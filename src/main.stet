@@ -25,8 +25,7 @@ fn read_party(file: cli.FileOrDash) -> Party {
     fail Failure { exit_code: 2, message: "{e}" }
   }
 
-  text = bytes.utf8() else fail Failure { exit_code: 1, message: "the file isn't UTF-8 text" }
-  expenses.read(text) catch e {
+  expenses.read(expenses.decode(bytes)) catch e {
     fail Failure { exit_code: 1, message: "line {e.line}: {e.message}" }
   }
 }

@@ -25,9 +25,9 @@ test "a mistake is reported, with an exit code" with scenarios {
       stderr: "underground: line 2: 'lots' isn't an amount such as 12.50\n",
     }
 
-    scenarios.write_file("latin.csv", [0xa3, 0x31])
+    scenarios.write_file("latin.csv", concat([header, "Tea,", [0xa3], "1,Ann,Bob\n"]))
     expect run_command("latin.csv")
-      == CommandResult { exit_code: 1, stderr: "underground: the file isn't UTF-8 text\n" }
+      == CommandResult { exit_code: 1, stderr: "underground: line 2: the file isn't UTF-8 text\n" }
     expect run_command("x")
       == CommandResult { exit_code: 2, stderr: "underground: \"x\": no such file or folder\n" }
   })
