@@ -1,6 +1,7 @@
 // Reads a CSV of expenses as a party.
 import csv
 import unicode
+import ./guests { Guests }
 import ./money { Currency, Pence }
 import ./party { Bill, Party, Person }
 
@@ -22,8 +23,7 @@ type Sharers = everyone | only(List<Person>)
 
 // What the rows have said so far.
 type Tally {
-  names: List<Text> = [],
-  people_by_key: Map<Text, Person> = Map(),
+  guests: Guests,
   currency: Currency = :unmarked,
   total: Pence = 0,
   entries: List<Entry> = [],
@@ -45,7 +45,8 @@ pub fn read(text: Str) -> Party {
 }
 
 fn read_rows(text: Str) -> Tally {
-  var rows = csv.named_reader(text, csv.guess_separator(text)), tally = Tally {}
+  var rows = csv.named_reader(text, csv.guess_separator(text))
+  var tally = Tally { guests: Guests.new() }
   header_line = rows.line
   what = find_column(rows.names, header_line, :what)
   amount = find_column(rows.names, header_line, :amount)
@@ -126,7 +127,7 @@ fn Tally.read_payer(edit self, cell: Str, line: Int) -> Person {
     fail Problem { line, message: "a bill needs exactly one payer" }
   }
 
-  @person_named(names[0])
+  @guests.named(names[0])
 }
 
 fn Tally.read_sharers(edit self, cell: Str, line: Int) -> Sharers {
@@ -134,7 +135,7 @@ fn Tally.read_sharers(edit self, cell: Str, line: Int) -> Sharers {
   var people = List<Person>()
   for name in names {
     if means_everyone(name) { continue }
-    person = @person_named(name)
+    person = @guests.named(name)
     if people.has(person) {
       fail Problem { line, message: "'{name}' shares this bill twice" }
     }
@@ -149,19 +150,10 @@ fn Tally.read_sharers(edit self, cell: Str, line: Int) -> Sharers {
   }
 }
 
-// Finds a person however their name is capitalised, and adds them if they're new.
-fn Tally.person_named(edit self, name: Str) -> Person {
-  key = unicode.name_key(name)
-  if @people_by_key.get(key) is some(person) { return person }
-  @people_by_key[key] = @names.size
-  @names.push(name)
-  @names.size - 1
-}
-
 // Odd pennies go to the sharers who have had the fewest so far, so that they don't pile up on one.
 fn Tally.split_bills(self) -> Party {
-  everyone = List.filled_by(@names.size, person => Person(person))
-  var party = Party.new(@names, @currency), odd_pennies = List.filled(@names.size, 0)
+  everyone = List.filled_by(@guests.names.size, person => Person(person))
+  var party = Party.new(@guests.names, @currency), odd_pennies = List.filled(@guests.names.size, 0)
   for entry in @entries {
     sharers = match entry.sharers {
       :everyone => everyone
