@@ -150,24 +150,44 @@ fn Tally.read_sharers(edit self, cell: Str, line: Int) -> Sharers {
   }
 }
 
+// How many shares of its bill an entry gives to a person.
+spec fn Entry.helpings(self, person: Person) -> Int {
+  match @sharers {
+    :everyone => 1
+    :only(people) => people.count_of(person)
+  }
+}
+
+spec fn Entry.is_split_as(self, bill: Bill, headcount: Int) -> Bool {
+  bill.what == @what
+    and bill.amount == @amount
+    and bill.payer == @payer
+    and every person in 0..headcount { bill.helpings(person) == @helpings(person) }
+}
+
 // Odd pennies go to the sharers who have had the fewest so far, so that they don't pile up on one.
-fn Tally.split_bills(self) -> Party {
-  everyone = List.filled_by(@guests.names.size, person => Person(person))
-  var party = Party.new(@guests.names, @currency), odd_pennies = List.filled(@guests.names.size, 0)
-  for entry in @entries {
-    sharers = match entry.sharers {
-      :everyone => everyone
-      :only(people) => people
-    }
+fn Entry.split(self, edit odd_pennies: [Int]) -> Bill {
+  claim @is_split_as(result, odd_pennies.size)
 
-    in_turn = sharers.sorted_by(person => odd_pennies[person])
-    bill = Bill.split(entry.what, entry.amount, entry.payer, in_turn)
-    for share in bill.shares {
-      odd_pennies[share.person] += share.amount - bill.amount / sharers.size
-    }
-
-    party.add(bill)
+  sharers = match @sharers {
+    :everyone => List.filled_by(odd_pennies.size, person => Person(person))
+    :only(people) => people
   }
 
+  bill = Bill.split(@what, @amount, @payer, sharers.sorted_by(person => odd_pennies[person]))
+  for share in bill.shares {
+    odd_pennies[share.person] += share.amount - @amount / sharers.size
+  }
+
+  bill
+}
+
+fn Tally.split_bills(self) -> Party {
+  claim result.names == @guests.names and result.currency == @currency
+  claim result.bills.size == @entries.size
+  claim every at, entry in @entries { entry.is_split_as(result.bills[at], result.names.size) }
+
+  var party = Party.new(@guests.names, @currency), odd_pennies = List.filled(@guests.names.size, 0)
+  for entry in @entries { party.add(entry.split(edit odd_pennies)) }
   party
 }

@@ -25,6 +25,7 @@ pub fn Bill.split(what: Str, amount: Pence, payer: Person, sharers: [Person]) ->
   claim result.what == what and result.amount == amount and result.payer == payer
   claim result.shares.size == sharers.size
   claim every at, share in result.shares { share.person == sharers[at] }
+  claim every person: Person { result.helpings(person) == sharers.count_of(person) }
 
   even = amount / sharers.size
   odd_pennies = amount % sharers.size
@@ -36,6 +37,11 @@ pub fn Bill.split(what: Str, amount: Pence, payer: Person, sharers: [Person]) ->
   }
 
   Bill { what, amount, payer, shares }
+}
+
+// How many of a bill's shares are this person's.
+pub spec fn Bill.helpings(self, person: Int) -> Int {
+  @shares.count(share => share.person == person)
 }
 
 pub spec fn Bill.is_among(self, people: Int) -> Bool {
