@@ -1,7 +1,7 @@
 // Reads a CSV of expenses as a party.
 import csv
 import unicode
-import ./guests { Guests }
+import ./guests { Guests, is_same_name }
 import ./money { Currency, Pence }
 import ./party { Bill, Party, Person }
 
@@ -16,6 +16,25 @@ table Column | headings: Str {
 }
 
 fn Column.heading(self) -> Str { @headings.cut('|').0 }
+
+// The cells that make a bill, as they are in the file.
+data Row { what: Text, amount: Text, payer: Text, sharers: Text }
+
+spec fn Row.is_for_everyone(self) -> Bool {
+  names_in(@sharers).is_empty() or any name in names_in(@sharers) { means_everyone(name) }
+}
+
+// Whether the row has this name, letter for letter, as its payer or as a sharer.
+spec fn Row.mentions(self, name: Text) -> Bool {
+  not means_everyone(name) and (names_in(@payer).has(name) or names_in(@sharers).has(name))
+}
+
+// Whether `names` has everyone who's named in a cell.
+spec fn has_all_in(names: [Text], cell: Str) -> Bool {
+  every name in names_in(cell) {
+    means_everyone(name) or any known in names { is_same_name(known, name) }
+  }
+}
 
 // A bill as it's written. It can't be split until the whole file has said who "everyone" is.
 data Entry { what: Text, amount: Pence, payer: Person, sharers: Sharers }
@@ -53,21 +72,17 @@ fn read_rows(text: Str) -> Tally {
   payer = find_column(rows.names, header_line, :payer)
   sharers = find_column(rows.names, header_line, :sharers)
   while rows.next() {
-    cells = rows.row.map(cell => tidy(cell))
-    if cells.all(cell => cell.is_empty()) { continue }
-    line = rows.line
-    if cells[what].is_empty() {
-      fail Problem { line, message: "the bill doesn't say what it was" }
-    }
-
-    entry = Entry {
-      what: cells[what],
-      amount: tally.read_amount(cells[amount], line),
-      payer: tally.read_payer(rows.row[payer], line),
-      sharers: tally.read_sharers(rows.row[sharers], line),
-    }
-
-    tally.entries.push(entry)
+    cells = rows.row
+    if cells.all(cell => tidy(cell).is_empty()) { continue }
+    tally.add(
+      Row {
+        what: cells[what],
+        amount: cells[amount],
+        payer: cells[payer],
+        sharers: cells[sharers],
+      },
+      rows.line,
+    )
   }
 
   if tally.entries.is_empty() {
@@ -93,6 +108,61 @@ fn find_column(header: [Text], line: Int, column: Column) -> Size {
 
 // Puts the text on one line, with single spaces between its words.
 fn tidy(text: Str) -> Text { unicode.words(text).join(" ") }
+
+spec fn Sharers.are_those_in(self, row: Row, names: [Text]) -> Bool {
+  match self {
+    :everyone => row.is_for_everyone()
+    :only(people) => not row.is_for_everyone()
+      and people.size == names_in(row.sharers).size
+      and (every at, person in people {
+        person < names.size and is_same_name(names[person], names_in(row.sharers)[at])
+      })
+      and every person in people { people.count_of(person) == 1 }
+  }
+}
+
+spec fn Row.costs(self, amount: Pence, currency: Currency) -> Bool {
+  money.parse(tidy(@amount)) is some((pence, sign))
+    and pence == amount
+    and (sign is :unmarked or sign == currency)
+}
+
+spec fn Row.is_paid_by(self, payer: Person, names: [Text]) -> Bool {
+  payer < names.size
+    and names_in(@payer).size == 1
+    and not means_everyone(names_in(@payer)[0])
+    and is_same_name(names[payer], names_in(@payer)[0])
+}
+
+spec fn Entry.is_for(self, row: Row, names: [Text], currency: Currency) -> Bool {
+  @what == tidy(row.what)
+    and row.costs(@amount, currency)
+    and row.is_paid_by(@payer, names)
+    and @sharers.are_those_in(row, names)
+    and has_all_in(names, row.sharers)
+}
+
+fn Tally.add(edit self, row: Row, line: Int) {
+  claim if succeeds {
+    @entries.size == (old @entries).size + 1
+      and (old @entries).is_prefix_of(@entries)
+      and @entries[@entries.size - 1].is_for(row, @guests.names, @currency)
+  }
+
+  claim (old @guests.names).is_prefix_of(@guests.names)
+  claim every at in (old @guests.names).size..@guests.names.size { row.mentions(@guests.names[at]) }
+  claim old @currency is :unmarked or @currency == old @currency
+
+  what = tidy(row.what)
+  if what.is_empty() {
+    fail Problem { line, message: "the bill doesn't say what it was" }
+  }
+
+  amount = @read_amount(tidy(row.amount), line)
+  payer = read_payer(edit @guests, row, line)
+  sharers = read_sharers(edit @guests, row, line)
+  @entries.push(Entry { what, amount, payer, sharers })
+}
 
 fn Tally.read_amount(edit self, cell: Str, line: Int) -> Pence {
   (amount, currency) = money.parse(cell)
@@ -121,21 +191,44 @@ fn names_in(cell: Str) -> List<Text> {
 
 fn means_everyone(name: Str) -> Bool { name.lower_ascii() is "everyone" | "everybody" | "all" }
 
-fn Tally.read_payer(edit self, cell: Str, line: Int) -> Person {
-  names = names_in(cell)
+fn read_payer(edit guests: Guests, row: Row, line: Int) -> Person {
+  names = names_in(row.payer)
   if names.size != 1 or means_everyone(names[0]) {
     fail Problem { line, message: "a bill needs exactly one payer" }
   }
 
-  @guests.named(names[0])
+  guests.named(names[0])
 }
 
-fn Tally.read_sharers(edit self, cell: Str, line: Int) -> Sharers {
-  names = names_in(cell)
+fn read_sharers(edit guests: Guests, row: Row, line: Int) -> Sharers {
+  claim if succeeds {
+    result.are_those_in(row, guests.names) and has_all_in(guests.names, row.sharers)
+  }
+
+  claim (old guests.names).is_prefix_of(guests.names)
+  claim every at in (old guests.names).size..guests.names.size { row.mentions(guests.names[at]) }
+
+  names = names_in(row.sharers)
   var people = List<Person>()
-  for name in names {
+  for done, name in names {
+    invariant (old guests.names).is_prefix_of(guests.names)
+    invariant every at in (old guests.names).size..guests.names.size {
+      row.mentions(guests.names[at])
+    }
+
+    invariant every at in 0..done {
+      means_everyone(names[at]) or any known in guests.names { is_same_name(known, names[at]) }
+    }
+
+    invariant every person in people { people.count_of(person) == 1 }
+    invariant if every at in 0..done { not means_everyone(names[at]) } {
+      people.size == done and every at, person in people {
+        person < guests.names.size and is_same_name(guests.names[person], names[at])
+      }
+    }
+
     if means_everyone(name) { continue }
-    person = @guests.named(name)
+    person = guests.named(name)
     if people.has(person) {
       fail Problem { line, message: "'{name}' shares this bill twice" }
     }
