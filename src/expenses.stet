@@ -1,7 +1,7 @@
 // Reads a CSV of expenses as a party.
 import csv
 import unicode
-import ./guests { Guests, is_same_name }
+import ./guests { Guests, are_different, is_same_name }
 import ./money { Currency, Pence }
 import ./party { Bill, Party, Person }
 
@@ -55,55 +55,197 @@ pub fn decode(bytes: [u8]) -> Str {
   fail Problem { line: line + 1, message: "the file isn't UTF-8 text" }
 }
 
-pub fn read(text: Str) -> Party {
-  tally = read_rows(text) catch csv.ParseError(e) {
-    fail Problem { line: e.line, message: "{e.kind.message()}" }
-  }
-
-  tally.split_bills()
+spec fn rows_under(columns: Columns, table: [List<Text>]) -> [Row] {
+  table.flat_map(cells => if has_nothing(cells) { [] } else { [columns.row_of(cells)] })
 }
 
-fn read_rows(text: Str) -> Tally {
-  var rows = csv.named_reader(text, csv.guess_separator(text))
-  var tally = Tally { guests: Guests.new() }
+spec fn Row.is_shared_by(self, name: Text) -> Bool {
+  @is_for_everyone() or any listed in names_in(@sharers) { is_same_name(name, listed) }
+}
+
+spec fn Row.became(self, bill: Bill, party: Party) -> Bool {
+  bill.what == tidy(@what)
+    and @costs(bill.amount, party.currency)
+    and @is_paid_by(bill.payer, party.names)
+    and every person, name in party.names {
+      bill.helpings(person) == if @is_shared_by(name) { 1 } else { 0 }
+    }
+}
+
+spec fn are_those_named(names: [Text], rows: [Row]) -> Bool {
+  are_different(names)
+    and (every row in rows {
+      has_all_in(names, row.payer) and has_all_in(names, row.sharers)
+    })
+    and every name in names {
+      any row in rows { row.mentions(name) }
+    }
+}
+
+spec fn is_party_for(party: Party, rows: [Row]) -> Bool {
+  opaque
+  party.bills.size == rows.size
+    and (every at, row in rows { row.became(party.bills[at], party) })
+    and are_those_named(party.names, rows)
+}
+
+pub fn read(text: Str) -> Party {
+  // Each row that isn't blank becomes one bill, with that row's amount, payer and sharers.
+  claim if succeeds {
+    if csv.rows(text, csv.guess_separator(text)) returns table {
+      table.size > 0
+        and Columns.find(table[0]) returns columns
+        and is_party_for(result, rows_under(columns, table[1..]))
+    }
+  }
+
+  separator = csv.guess_separator(text)
+  var rows = csv.named_reader(text, separator) catch e { fail malformed(e) }
   header_line = rows.line
-  what = find_column(rows.names, header_line, :what)
-  amount = find_column(rows.names, header_line, :amount)
-  payer = find_column(rows.names, header_line, :payer)
-  sharers = find_column(rows.names, header_line, :sharers)
-  while rows.next() {
-    cells = rows.row
-    if cells.all(cell => tidy(cell).is_empty()) { continue }
-    tally.add(
-      Row {
-        what: cells[what],
-        amount: cells[amount],
-        payer: cells[payer],
-        sharers: cells[sharers],
-      },
-      rows.line,
-    )
+  columns = Columns.find(rows.names) catch Column(column) {
+    fail Problem {
+      line: header_line,
+      message: "the header needs exactly one '{column.heading()}' column",
+    }
+  }
+
+  var tally = Tally { guests: Guests.new() }
+  spec body = csv.table_of(rows.remaining(), separator)
+  spec var seen = List<List<Text>>()
+  prove rows_under(columns, seen).size == 0
+  while rows.next() catch e { fail malformed(e) } {
+    invariant seen.size <= body.size
+      and csv.table_of(rows.remaining(), separator) == body[seen.size..]
+    invariant csv.has_same_cells(seen, body[..seen.size])
+    invariant fits_in_memory(seen)
+    invariant tally.is_of(rows_under(columns, seen))
+
+    proof one_more_row(columns, seen, rows.row)
+    if not is_blank(rows.row) {
+      row = columns.read(rows.row)
+      spec before = tally
+      tally.add(row, rows.line)
+      proof adding_keeps_step(before, tally, rows_under(columns, seen), row)
+    }
+
+    spec seen = seen + [rows.row]
   }
 
   if tally.entries.is_empty() {
     fail Problem { line: header_line, message: "no bills follow the header" }
   }
 
-  tally
+  party = tally.split_bills()
+  proof splitting_keeps_step(tally, party, rows_under(columns, seen))
+  party
 }
 
-fn find_column(header: [Text], line: Int, column: Column) -> Size {
-  var found = List<Size>()
-  for at, heading in header {
-    if column.headings.split('|').has(tidy(heading.replace("_", " ")).lower_ascii()) {
-      found.push(at)
+fn malformed(error: csv.ParseError) -> Problem {
+  Problem { line: error.line, message: "{error.kind.message()}" }
+}
+
+spec fn Tally.is_of(self, rows: [Row]) -> Bool {
+  opaque
+  @entries.size == rows.size
+    and (every at, row in rows { @entries[at].is_for(row, @guests.names, @currency) })
+    and every name in @guests.names {
+      any row in rows { row.mentions(name) }
     }
+}
+
+spec fn fits_in_memory(table: [List<Text>]) -> Bool {
+  every cells in table {
+    cells.size <= Size.max_items() and every cell in cells { cell.size <= Size.max_items() }
+  }
+}
+
+proof fn one_more_row(columns: Columns, table: [List<Text>], cells: List<Text>) {
+  claim rows_under(columns, table + [cells])
+    == rows_under(columns, table) + if has_nothing(cells) { [] } else { [columns.row_of(cells)] }
+}
+
+proof fn adding_keeps_step(before: Tally, after: Tally, rows: [Row], row: Row) {
+  require before.is_of(rows), after.follows(before, row)
+  claim after.is_of(rows + [row])
+}
+
+proof fn splitting_keeps_step(tally: Tally, party: Party, rows: [Row]) {
+  require tally.is_of(rows), tally.is_split_as(party)
+  claim is_party_for(party, rows)
+}
+
+spec fn has_nothing(cells: [Text]) -> Bool {
+  every cell in cells {
+    every each in cell.chars { each.is_space() }
+  }
+}
+
+fn is_blank(cells: [Text]) -> Bool {
+  claim result == has_nothing(cells)
+
+  cells.all(cell => cell.chars.all(each => each.is_space()))
+}
+
+data Columns { what: Size, amount: Size, payer: Size, sharers: Size }
+
+fn Columns.find(header: [Text]) -> Columns {
+  claim if succeeds {
+    Column.what.is_only_at(header, result.what)
+      and Column.amount.is_only_at(header, result.amount)
+      and Column.payer.is_only_at(header, result.payer)
+      and Column.sharers.is_only_at(header, result.sharers)
   }
 
-  [at] = found
-    else fail Problem { line, message: "the header needs exactly one '{column.heading()}' column" }
+  Columns {
+    what: Column.what.find(header),
+    amount: Column.amount.find(header),
+    payer: Column.payer.find(header),
+    sharers: Column.sharers.find(header),
+  }
+}
 
-  at
+fn Columns.read(self, cells: [Text]) -> Row {
+  claim result == @row_of(cells)
+
+  Row { what: cells[@what], amount: cells[@amount], payer: cells[@payer], sharers: cells[@sharers] }
+}
+
+spec fn Columns.row_of(self, cells: [Text]) -> Row {
+  Row {
+    what: cells.get(@what) else "",
+    amount: cells.get(@amount) else "",
+    payer: cells.get(@payer) else "",
+    sharers: cells.get(@sharers) else "",
+  }
+}
+
+fn Column.is_headed(self, heading: Str) -> Bool {
+  @headings.split('|').has(tidy(heading.replace("_", " ")).lower_ascii())
+}
+
+spec fn Column.is_only_at(self, header: [Text], position: Size) -> Bool {
+  position < header.size and every at, heading in header {
+    if @is_headed(heading) returns is_own { is_own == (at == position) }
+  }
+}
+
+// Fails with this column unless exactly one of the headings is its own.
+fn Column.find(self, header: [Text]) -> Size {
+  claim if succeeds { @is_only_at(header, result) }
+
+  var found: Size? = none
+  for at, heading in header {
+    invariant if found is some(earlier) { earlier < at }
+    invariant every earlier in 0..at {
+      if @is_headed(header[earlier]) returns is_own { is_own == (found == earlier) }
+    }
+
+    if not @is_headed(heading) { continue }
+    if found is not none { fail self }
+    found = at
+  }
+
+  found else fail self
 }
 
 // Puts the text on one line, with single spaces between its words.
@@ -142,16 +284,20 @@ spec fn Entry.is_for(self, row: Row, names: [Text], currency: Currency) -> Bool 
     and has_all_in(names, row.sharers)
 }
 
-fn Tally.add(edit self, row: Row, line: Int) {
-  claim if succeeds {
-    @entries.size == (old @entries).size + 1
-      and (old @entries).is_prefix_of(@entries)
-      and @entries[@entries.size - 1].is_for(row, @guests.names, @currency)
-  }
+// Whether this is the tally `before`, with one more row.
+spec fn Tally.follows(self, before: Tally, row: Row) -> Bool {
+  @entries.size == before.entries.size + 1
+    and before.entries.is_prefix_of(@entries)
+    and @entries[before.entries.size].is_for(row, @guests.names, @currency)
+    and before.guests.names.is_prefix_of(@guests.names)
+    and (every at in before.guests.names.size..@guests.names.size {
+      row.mentions(@guests.names[at])
+    })
+    and (before.currency is :unmarked or @currency == before.currency)
+}
 
-  claim (old @guests.names).is_prefix_of(@guests.names)
-  claim every at in (old @guests.names).size..@guests.names.size { row.mentions(@guests.names[at]) }
-  claim old @currency is :unmarked or @currency == old @currency
+fn Tally.add(edit self, row: Row, line: Int) {
+  claim if succeeds { @follows(old self, row) }
 
   what = tidy(row.what)
   if what.is_empty() {
@@ -275,10 +421,15 @@ fn Entry.split(self, edit odd_pennies: [Int]) -> Bill {
   bill
 }
 
+spec fn Tally.is_split_as(self, party: Party) -> Bool {
+  party.names == @guests.names
+    and party.currency == @currency
+    and party.bills.size == @entries.size
+    and every at, entry in @entries { entry.is_split_as(party.bills[at], party.names.size) }
+}
+
 fn Tally.split_bills(self) -> Party {
-  claim result.names == @guests.names and result.currency == @currency
-  claim result.bills.size == @entries.size
-  claim every at, entry in @entries { entry.is_split_as(result.bills[at], result.names.size) }
+  claim @is_split_as(result)
 
   var party = Party.new(@guests.names, @currency), odd_pennies = List.filled(@guests.names.size, 0)
   for entry in @entries { party.add(entry.split(edit odd_pennies)) }
