@@ -1,0 +1,87 @@
+// How a tally keeps in step with the rows that it has read.
+part of expenses
+
+spec fn Sharers.are_those_in(self, row: Row, names: [Text]) -> Bool {
+  match self {
+    :everyone => row.is_for_everyone()
+    :only(people) => not row.is_for_everyone()
+      and people.size == names_in(row.sharers).size
+      and (every at, person in people {
+        person < names.size and is_same_name(names[person], names_in(row.sharers)[at])
+      })
+      and every person in people { people.count_of(person) == 1 }
+  }
+}
+
+spec fn Entry.is_for(self, row: Row, names: [Text], currency: Currency) -> Bool {
+  @what == tidy(row.what)
+    and row.costs(@amount, currency)
+    and row.is_paid_by(@payer, names)
+    and @sharers.are_those_in(row, names)
+    and has_all_in(names, row.sharers)
+}
+
+spec fn Tally.is_of(self, rows: [Row]) -> Bool {
+  opaque
+  @entries.size == rows.size
+    and (every at, row in rows { @entries[at].is_for(row, @guests.names, @currency) })
+    and every name in @guests.names {
+      any row in rows { row.mentions(name) }
+    }
+}
+
+// Whether this is the tally `before`, with one more row.
+spec fn Tally.follows(self, before: Tally, row: Row) -> Bool {
+  @entries.size == before.entries.size + 1
+    and before.entries.is_prefix_of(@entries)
+    and @entries[before.entries.size].is_for(row, @guests.names, @currency)
+    and before.guests.names.is_prefix_of(@guests.names)
+    and (every at in before.guests.names.size..@guests.names.size {
+      row.mentions(@guests.names[at])
+    })
+    and (before.currency is :unmarked or @currency == before.currency)
+}
+
+// How many shares of its bill an entry gives to a person.
+spec fn Entry.helpings(self, person: Person) -> Int {
+  match @sharers {
+    :everyone => 1
+    :only(people) => people.count_of(person)
+  }
+}
+
+spec fn Entry.is_split_as(self, bill: Bill, headcount: Int) -> Bool {
+  bill.what == @what
+    and bill.amount == @amount
+    and bill.payer == @payer
+    and every person in 0..headcount { bill.helpings(person) == @helpings(person) }
+}
+
+spec fn Tally.is_split_as(self, party: Party) -> Bool {
+  party.names == @guests.names
+    and party.currency == @currency
+    and party.bills.size == @entries.size
+    and every at, entry in @entries { entry.is_split_as(party.bills[at], party.names.size) }
+}
+
+// A proof's lists have no limit, but only those that code could hold can be passed to code.
+spec fn fits_in_memory(table: [List<Text>]) -> Bool {
+  every cells in table {
+    cells.size <= Size.max_items() and every cell in cells { cell.size <= Size.max_items() }
+  }
+}
+
+proof fn one_more_row(columns: Columns, table: [List<Text>], cells: List<Text>) {
+  claim rows_under(columns, table + [cells])
+    == rows_under(columns, table) + if has_nothing(cells) { [] } else { [columns.row_of(cells)] }
+}
+
+proof fn adding_keeps_step(before: Tally, after: Tally, rows: [Row], row: Row) {
+  require before.is_of(rows), after.follows(before, row)
+  claim after.is_of(rows + [row])
+}
+
+proof fn splitting_keeps_step(tally: Tally, party: Party, rows: [Row]) {
+  require tally.is_of(rows), tally.is_split_as(party)
+  claim is_party_for(party, rows)
+}

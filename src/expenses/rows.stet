@@ -1,0 +1,86 @@
+// Finds a bill's cells in a row, and the names in a cell.
+part of expenses
+
+// The headings that each column may have. Messages use the first.
+table Column | headings: Str {
+  what       | "what|item|description|bill"
+  amount     | "amount|cost|price"
+  payer      | "paid by|payer|who paid"
+  sharers    | "shared by|sharers|who shared|split between"
+}
+
+fn Column.heading(self) -> Str { @headings.cut('|').0 }
+
+fn Column.is_headed(self, heading: Str) -> Bool {
+  @headings.split('|').has(tidy(heading.replace("_", " ")).lower_ascii())
+}
+
+spec fn Column.is_only_at(self, header: [Text], position: Size) -> Bool {
+  position < header.size and every at, heading in header {
+    if @is_headed(heading) returns is_own { is_own == (at == position) }
+  }
+}
+
+// Fails with this column unless exactly one of the headings is its own.
+fn Column.find(self, header: [Text]) -> Size {
+  claim if succeeds { @is_only_at(header, result) }
+
+  var found: Size? = none
+  for at, heading in header {
+    invariant if found is some(earlier) { earlier < at }
+    invariant every earlier in 0..at {
+      if @is_headed(header[earlier]) returns is_own { is_own == (found == earlier) }
+    }
+
+    if not @is_headed(heading) { continue }
+    if found is not none { fail self }
+    found = at
+  }
+
+  found else fail self
+}
+
+// Where each column is in the header.
+data Columns { what: Size, amount: Size, payer: Size, sharers: Size }
+
+fn Columns.find(header: [Text]) -> Columns {
+  claim if succeeds {
+    Column.what.is_only_at(header, result.what)
+      and Column.amount.is_only_at(header, result.amount)
+      and Column.payer.is_only_at(header, result.payer)
+      and Column.sharers.is_only_at(header, result.sharers)
+  }
+
+  Columns {
+    what: Column.what.find(header),
+    amount: Column.amount.find(header),
+    payer: Column.payer.find(header),
+    sharers: Column.sharers.find(header),
+  }
+}
+
+// The cells that make a bill, as they are in the file.
+data Row { what: Text, amount: Text, payer: Text, sharers: Text }
+
+fn Columns.read(self, cells: [Text]) -> Row {
+  claim result == @row_of(cells)
+
+  Row { what: cells[@what], amount: cells[@amount], payer: cells[@payer], sharers: cells[@sharers] }
+}
+
+fn is_blank(cells: [Text]) -> Bool {
+  claim result == has_nothing(cells)
+
+  cells.all(cell => cell.chars.all(each => each.is_space()))
+}
+
+// Puts the text on one line, with single spaces between its words.
+fn tidy(text: Str) -> Text { unicode.words(text).join(" ") }
+
+const name_separators = ascii_set(";,|\n")
+
+fn names_in(cell: Str) -> List<Text> {
+  cell.split_in(name_separators).map(name => tidy(name)).filter(name => not name.is_empty())
+}
+
+fn means_everyone(name: Str) -> Bool { name.lower_ascii() is "everyone" | "everybody" | "all" }

@@ -1,0 +1,84 @@
+// What it means for a party to be the one in a file. `read` is proved to return such a party.
+part of expenses
+
+// There's one bill for each row, in order.
+spec fn is_party_for(party: Party, rows: [Row]) -> Bool {
+  opaque
+  party.bills.size == rows.size
+    and (every at, row in rows { row.became(party.bills[at], party) })
+    and are_those_named(party.names, rows)
+}
+
+// Each sharer has exactly one share, and nobody else has any.
+spec fn Row.became(self, bill: Bill, party: Party) -> Bool {
+  bill.what == tidy(@what)
+    and @costs(bill.amount, party.currency)
+    and @is_paid_by(bill.payer, party.names)
+    and every person, name in party.names {
+      bill.helpings(person) == if @is_shared_by(name) { 1 } else { 0 }
+    }
+}
+
+spec fn Row.costs(self, amount: Pence, currency: Currency) -> Bool {
+  money.parse(tidy(@amount)) is some((pence, sign))
+    and pence == amount
+    and (sign is :unmarked or sign == currency)
+}
+
+spec fn Row.is_paid_by(self, payer: Person, names: [Text]) -> Bool {
+  payer < names.size
+    and names_in(@payer).size == 1
+    and not means_everyone(names_in(@payer)[0])
+    and is_same_name(names[payer], names_in(@payer)[0])
+}
+
+spec fn Row.is_shared_by(self, name: Text) -> Bool {
+  @is_for_everyone() or any listed in names_in(@sharers) { is_same_name(name, listed) }
+}
+
+spec fn Row.is_for_everyone(self) -> Bool {
+  names_in(@sharers).is_empty() or any name in names_in(@sharers) { means_everyone(name) }
+}
+
+// "Everyone" is everyone who's named anywhere in the file, once each, and nobody else.
+spec fn are_those_named(names: [Text], rows: [Row]) -> Bool {
+  are_different(names)
+    and (every row in rows {
+      has_all_in(names, row.payer) and has_all_in(names, row.sharers)
+    })
+    and every name in names {
+      any row in rows { row.mentions(name) }
+    }
+}
+
+// Whether `names` has everyone who's named in a cell.
+spec fn has_all_in(names: [Text], cell: Str) -> Bool {
+  every name in names_in(cell) {
+    means_everyone(name) or any known in names { is_same_name(known, name) }
+  }
+}
+
+// Whether the row has this name, letter for letter, as its payer or as a sharer.
+spec fn Row.mentions(self, name: Text) -> Bool {
+  not means_everyone(name) and (names_in(@payer).has(name) or names_in(@sharers).has(name))
+}
+
+// Only a row with nothing in any cell is passed over.
+spec fn rows_under(columns: Columns, table: [List<Text>]) -> [Row] {
+  table.flat_map(cells => if has_nothing(cells) { [] } else { [columns.row_of(cells)] })
+}
+
+spec fn has_nothing(cells: [Text]) -> Bool {
+  every cell in cells {
+    every each in cell.chars { each.is_space() }
+  }
+}
+
+spec fn Columns.row_of(self, cells: [Text]) -> Row {
+  Row {
+    what: cells.get(@what) else "",
+    amount: cells.get(@amount) else "",
+    payer: cells.get(@payer) else "",
+    sharers: cells.get(@sharers) else "",
+  }
+}
