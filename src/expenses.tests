@@ -75,6 +75,27 @@ test "two payers on separate lines of a cell aren't taken for one" {
   expect problem(header + "Tea,1,\"Ann\nBob\",Cy") == "2: a bill needs exactly one payer"
 }
 
+// The proof takes the next three things from the code, so they're pinned down here.
+test "every heading that the notes list finds its own column" {
+  what = each("what", "Item", "DESCRIPTION", "bill")
+  amount = each("amount", "Cost", "price")
+  payer = each("paid by", "Paid_By", "payer", "who  paid")
+  sharers = each("shared by", "sharers", "Who shared", "split_between")
+  expect Columns.find([sharers, "paid", payer, what, "shared", amount])
+    == Columns { what: 3, amount: 5, payer: 2, sharers: 0 }
+}
+
+test names_in {
+  "A;B,C|D\nE\r\nF"       => ["A", "B", "C", "D", "E", "F"]
+  " Mary \t Jo ;; O'Neil" => ["Mary Jo", "O'Neil"]
+  " ; "                   => []
+}
+
+test "only three words mean everyone" {
+  expect means_everyone(each("everyone", "EVERYONE", "Everybody", "All"))
+  expect not means_everyone(each("Al", "Allan", "every", "everyone else", "all but Bob"))
+}
+
 // A file is generated as values, written out in one of many styles, and read by a plain model.
 table Guest | spellings: Str {
   ann       | "Ann/ANN/ann"

@@ -53,6 +53,18 @@ test "the picture is printed or saved, and is the same each time" with scenarios
   })
 }
 
+test "the picture is that of the file's party and its repayments, or of the invented one"
+    with scenarios {
+  with_tool(() => {
+    party = expenses.read(picnic)
+    expect run_command("picnic.csv --title Picnic --seed 7").stdout
+      == picture.draw(party, settle.repayments(party), "Picnic", 7)
+    invented = invent.party(7)
+    expect run_command("--title Picnic --seed 7").stdout
+      == picture.draw(invented, settle.repayments(invented), "Picnic", 7)
+  })
+}
+
 test "the picture never replaces the expenses, and a failed save is reported" with scenarios {
   with_tool(() => {
     expect run_command("picnic.csv -o ./picnic.csv").exit_code == 2
