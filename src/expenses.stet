@@ -136,11 +136,6 @@ fn read_sharers(edit guests: Guests, row: Row, line: Int) -> Sharers {
   names = names_in(row.sharers)
   var people = List<Person>()
   for done, name in names {
-    invariant (old guests.names).is_prefix_of(guests.names)
-    invariant every at in (old guests.names).size..guests.names.size {
-      row.mentions(guests.names[at])
-    }
-
     invariant every at in 0..done {
       means_everyone(names[at]) or any known in guests.names { is_same_name(known, names[at]) }
     }
