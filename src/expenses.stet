@@ -184,6 +184,8 @@ fn Tally.split_bills(self) -> Party {
   claim @is_split_as(result)
 
   var party = Party.new(@guests.names, @currency), odd_pennies = List.filled(@guests.names.size, 0)
+
+  // allow(slow-guard): it checks each share once.
   for entry in @entries { party.add(entry.split(edit odd_pennies)) }
   party
 }
