@@ -13,9 +13,11 @@
    more than a penny above anyone else's.
 3. Thickness means money, on one scale for every thread and cord.
 4. Any thread can be followed by eye, from the right tree to the right truffle, in its payer's colour.
-5. No thread or cord crosses a label.
+   Arrows point the way that the money goes.
+5. No thread or cord crosses a label, the title or the key.
 6. Someone who spent more never wears a smaller crown.
 7. A file that can't be understood is refused, with its line. No bill is skipped or guessed at.
+8. Each row is one bill, with that row's amount, payer and sharers, and `everyone` leaves nobody out.
 
 ## Other rules that a user would notice
 - Odd pennies go to the sharers who have had the fewest so far, and then in the order they're listed.
