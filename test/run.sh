@@ -10,3 +10,9 @@ code=0
 "$PROGRAM" missing.csv 2> complaint || code=$?
 test "$code" = 2
 grep -q 'no such file or folder' complaint
+
+cp picnic.csv original
+code=0
+"$PROGRAM" - -o picnic.csv < picnic.csv 2> complaint || code=$?
+cmp picnic.csv original
+test "$code" = 2
