@@ -72,3 +72,16 @@ test "the picture never replaces the expenses, and a failed save is reported" wi
     expect run_command("picnic.csv -o nowhere/picnic.svg").exit_code == 3
   })
 }
+
+test "no sheet is lost to a picture, whatever is in it and wherever the party comes from" (
+  rest: List<u8>,
+) with scenarios {
+  sheet = concat([each(picnic, "\u{feff}{header}", "Our holiday\n"), rest])
+  source = each("trip.csv", "-", "picnic.csv", "--seed 7")
+  with_tool(() => {
+    scenarios.write_file("trip.csv", sheet)
+    outcome = run_command("{source} -o trip.csv", input: sheet)
+    expect outcome.exit_code == 2
+    expect scenarios.read_file_bytes("trip.csv") == sheet
+  })
+}
