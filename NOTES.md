@@ -18,6 +18,8 @@
 6. Someone who spent more never wears a smaller crown.
 7. A file that can't be understood is refused, with its line. No bill is skipped or guessed at.
 8. Each row is one bill, with that row's amount, payer and sharers, and `everyone` leaves nobody out.
+9. The picture never replaces the expenses. `-o` only replaces a file that's empty, or that starts
+   with `<svg` or `<?xml`.
 
 ## Other rules that a user would notice
 - Odd pennies go to the sharers who have had the fewest so far, and then in the order they're listed.
@@ -31,7 +33,7 @@
   An amount with no sign takes the file's currency.
 - These are refused: a file with no bills, a bill with no description, one with no payer or several,
   a sharer listed twice, and a total above 2^63 - 1 pence.
-- The same file, title and seed always give the same picture. `-o` can't name the input file.
+- The same file, title and seed always give the same picture.
 - The biggest spender is the only oak, and stands in the middle. Someone who paid nothing still has
   a small crown. Colours are easy to tell apart for up to ten payers, and less so beyond that.
 - Bills go downward in the file's order, in beds of up to eight. Each bed has fresh roots, with

@@ -43,20 +43,25 @@ fn list_repayments(party: Party, repayments: [Repayment]) {
   }
 }
 
-fn refuse_to_overwrite_input(options: Options) {
-  some(input) = options.file?.path() else return
-  out = options.out else return
-  is_same = io.is_same_file(input, out.path()) catch e {
-    fail Failure { exit_code: 2, message: "{e}" }
+// This goes by what's in the file and not by its name, since the expenses may come down a pipe.
+fn holds_other_data(path: Path) -> Bool {
+  if io.stat(path)?.kind != :file { return false }
+  start = io.reader(path).next() else return false
+  not start.starts_with("<svg") and not start.starts_with("<?xml")
+}
+
+fn refuse_to_lose_data(out: Path) {
+  would_lose = holds_other_data(out) catch e {
+    fail Failure { exit_code: 3, message: "the picture wasn't written: {e}" }
   }
 
-  if is_same {
-    fail Failure { exit_code: 2, message: "the picture would overwrite the expenses" }
+  if would_lose {
+    fail Failure { exit_code: 2, message: "the picture would overwrite a file that isn't an SVG" }
   }
 }
 
 fn run(options: Options) {
-  refuse_to_overwrite_input(options)
+  if options.out is some(out) { refuse_to_lose_data(out.path()) }
 
   // A file always gives the same picture, but each invented party is a new one.
   seed = options.seed else if options.file is none { Random.below(1_000_000) } else { 0 }

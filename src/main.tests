@@ -85,3 +85,12 @@ test "no sheet is lost to a picture, whatever is in it and wherever the party co
     expect scenarios.read_file_bytes("trip.csv") == sheet
   })
 }
+
+test "an earlier picture, or an empty file, is replaced" with scenarios {
+  with_tool(() => {
+    earlier = run_command("--seed 7").stdout
+    scenarios.write_file("out", each("", earlier, "<?xml version='1.0'?>\n{earlier}"))
+    expect run_command("picnic.csv -o out") == CommandResult { stderr: picnic_repayments }
+    expect scenarios.read_file("out") == run_command("picnic.csv").stdout
+  })
+}
