@@ -191,3 +191,9 @@ test "any sheet is read as a plain model reads it" (sheet: Sheet, manner: Manner
       == owed.map((guest, pence) => "{first_mentions[guest]} {pence}").sorted()
   }
 }
+
+test "a phrase isn't taken for a person" {
+  sharers = each("Ann, Bob and Cy", "everyone except Bob", "everyone, except Bob", "both", "-")
+  expect read(header + "Wine,30,Ann,\"{sharers}\"") fails Problem { line: 2, .. }
+  expect read(header + "Wine,30,Ann & Bob,Ann;Bob;Cy") fails Problem { line: 2, .. }
+}
