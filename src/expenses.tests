@@ -197,3 +197,40 @@ test "a phrase isn't taken for a person" {
   expect read(header + "Wine,30,Ann,\"{sharers}\"") fails Problem { line: 2, .. }
   expect read(header + "Wine,30,Ann & Bob,Ann;Bob;Cy") fails Problem { line: 2, .. }
 }
+
+// Ways to write a list. Marks are understood, and words are refused.
+const list_marks = ";_, _|_\n_\r_\r\n_\u{b}_\u{c}_\u{85}_\u{2028}_\u{2029}_、_，_；_، _؛ "
+const list_words = " and _, and _ AND _ & _&_+_ + _/_ / _ plus _ with "
+
+fn names_read(payer: Str, sharers: Str) -> List<Text> {
+  read(header + "Wine,30,\"{payer}\",\"{sharers}\"").names
+}
+
+test "however two people are listed, they're never taken for one" (a: Mention, b: Mention) {
+  if a.guest == b.guest { return }
+  (mark, word) = (each(list_marks.split('_').list()), each(list_words.split('_').list()))
+  people = names_read("Host", "{a.text()};{b.text()}")
+  expect people.size == 3 and names_read("Host", "{a.text()}{mark}{b.text()}") == people
+  expect names_read("Host", "{a.text()}{word}{b.text()}") fails Problem { line: 2, .. }
+  for between in [mark, word] {
+    expect names_read("{a.text()}{between}{b.text()}", "Host") fails Problem { line: 2, .. }
+  }
+}
+
+test "however someone is left out, the words never become a guest" (left_out: Mention) {
+  group = each("everyone ", "Everybody, ", "ALL; ", "")
+  words = each("except ", "but ", "(not ", "apart from ", "minus ", "without ", "excl. ", "-", "- ")
+  expect names_read("Host", "{group}{words}{left_out.text()}") fails Problem { line: 2, .. }
+}
+
+test "words for the whole party, or for nobody, never become a guest" {
+  cell = each("all of us", "Everyone!", "everybody else", "Both", "nobody", "none", "n/a", "?", "—")
+  expect names_read("Host", cell) fails Problem { line: 2, .. }
+  expect names_read(cell, "Host") fails Problem { line: 2, .. }
+}
+
+test "a name that only resembles such words is accepted" {
+  name =
+    each("Sandy", "Allan Butt", "Mary-Jo", "J. R. O'Neil Jr.", "Tom (2)", "Or", "花子", "🦊", "7")
+  expect names_read(name, name) == [name]
+}
