@@ -6,6 +6,8 @@
   thread can't have a negative thickness, and a bill is split evenly.
 - **What if a share is too small to see on the one scale?** "One scale" and "can be followed by eye"
   then disagree. The thread keeps its true thickness, and a trail of dots marks its way.
+- **Is `Ann & Bob` two people, or a couple with one purse?** We refuse it, and `everyone except Cy`
+  too. They could be understood instead. This also refuses a real name such as Jo But.
 
 ## Rules that must always hold
 1. Making the repayments squares everybody, to the penny.
@@ -24,7 +26,11 @@
 ## Other rules that a user would notice
 - Odd pennies go to the sharers who have had the fewest so far, and then in the order they're listed.
 - Names match whatever their case or spacing, and are shown as first written. `;`, `,`, `|` or a line
-  break separates them. `everybody` and `all` mean `everyone`.
+  break separates them, as does a Chinese, Japanese or Arabic comma or semicolon. `everybody` and `all`
+  mean `everyone`.
+- A name is refused if it has `&`, `+` or `/`, starts with `-`, or is all punctuation. So is one with
+  any of these words: and, plus, with, apart, but, except, excl, excluding, minus, not, without, both,
+  nobody, none, or a word for everyone.
 - Headings match whatever their case, with `_` for a space. `item`, `description` or `bill` can stand
   for `what`; `cost` or `price` for `amount`; `payer` or `who paid` for `paid by`; and `sharers`,
   `who shared` or `split between` for `shared by`.

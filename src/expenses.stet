@@ -1,5 +1,5 @@
 // Reads a CSV of expenses as a party.
-part expenses/rows, expenses/rules, expenses/lemmas
+part expenses/rows, expenses/names, expenses/rules, expenses/lemmas
 
 import csv
 import unicode
@@ -92,6 +92,8 @@ fn Tally.add(edit self, row: Row, line: Int) {
   }
 
   amount = @read_amount(tidy(row.amount), line)
+  refuse_phrases(row.payer, line)
+  refuse_phrases(row.sharers, line)
   payer = read_payer(edit @guests, row, line)
   sharers = read_sharers(edit @guests, row, line)
   @entries.push(Entry { what, amount, payer, sharers })

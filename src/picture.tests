@@ -1,6 +1,7 @@
 // Reads the finished SVG back, to check that the money in it is the money in the file.
 import ./expenses
 import ./invent
+import ./party { Bill }
 import ./settle
 
 data Stroke { tooltip: Text, colour: Text, width: F64, path: Text }
@@ -73,7 +74,9 @@ test "a thread that's too thin to see keeps its thickness, and gets a trail of d
 }
 
 test "names and bills can't add markup" {
-  svg = svg_of_rows("<script>x</script>,1,<b>'Ann',&Bob\u{1}")
+  var party = Party.new(["<b>'Ann'", "&Bob\u{1}"], :unmarked)
+  party.add(Bill.split("<script>x</script>", 100, 0, [1]))
+  svg = svg_of(party)
   expect not svg.contains("<script")
     and not svg.contains("<b>")
     and not svg.contains("&Bob")

@@ -1,4 +1,4 @@
-// Finds a bill's cells in a row, and the names in a cell.
+// Finds a bill's cells in a row.
 part of expenses
 
 // The headings that each column may have. Messages use the first.
@@ -76,11 +76,3 @@ fn is_blank(cells: [Text]) -> Bool {
 
 // Puts the text on one line, with single spaces between its words.
 fn tidy(text: Str) -> Text { unicode.words(text).join(" ") }
-
-const name_separators = ascii_set(";,|\n")
-
-fn names_in(cell: Str) -> List<Text> {
-  cell.split_in(name_separators).map(name => tidy(name)).filter(name => not name.is_empty())
-}
-
-fn means_everyone(name: Str) -> Bool { name.lower_ascii() is "everyone" | "everybody" | "all" }
