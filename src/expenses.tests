@@ -234,3 +234,8 @@ test "a name that only resembles such words is accepted" {
     each("Sandy", "Allan Butt", "Mary-Jo", "J. R. O'Neil Jr.", "Tom (2)", "Or", "花子", "🦊", "7")
   expect names_read(name, name) == [name]
 }
+
+test "a phone's apostrophe, or an invisible mark, doesn't make a second person" {
+  pasted = each("O’Neil", "O'Neil\u{200b}", "\u{2068}O'Neil\u{2069}")
+  expect read(header + "Tea,30,O'Neil,everyone\nWine,30,Bob,{pasted}").names == ["O'Neil", "Bob"]
+}
