@@ -239,3 +239,25 @@ test "a phone's apostrophe, or an invisible mark, doesn't make a second person" 
   pasted = each("O’Neil", "O'Neil\u{200b}", "\u{2068}O'Neil\u{2069}")
   expect read(header + "Tea,30,O'Neil,everyone\nWine,30,Bob,{pasted}").names == ["O'Neil", "Bob"]
 }
+
+const invisible = "\u{ad}\u{61c}\u{200b}\u{200c}\u{200d}\u{200e}\u{200f}\u{202a}\u{202c}\u{2060}\u{2068}\u{fe0f}\u{feff}"
+
+test "an invisible character, anywhere among the names, changes nobody's balance" {
+  start = header + "Cheese,90,Mary Jo,everyone; Bob; Cy\nWine,30,"
+  names = each("mary jo,Bob; Cy;", "Bob,everyone", "Cy,", "Cy,Mary Jo")
+  at = each(0..=names.size)
+  marked = "{names[..at]}{each(invisible.char_list())}{names[at..]}"
+  expect read(start + marked).balances() == read(start + names).balances()
+}
+
+test "an apostrophe or a hyphen is the same in any of its shapes" {
+  name =
+    "Jo{each("-", "\u{2010}", "\u{2011}", "–")}Ann O{each("'", "’", "‘", "\u{2bc}", "´", "`")}Neil"
+  expect names_read("Jo-Ann O'Neil", name) == ["Jo-Ann O'Neil"]
+  expect names_read(name, "Jo-Ann O'Neil") == [name]
+}
+
+test "names that look different are different people" {
+  other = each("Zoe Ng", "Zoë", "Zoë Ng 2", "Zoë N")
+  expect names_read("Zoë Ng", other) == ["Zoë Ng", other]
+}
