@@ -3,7 +3,7 @@ part expenses/rows, expenses/names, expenses/rules, expenses/lemmas
 
 import csv
 import unicode
-import ./guests { Guests, are_different, is_same_name }
+import ./guests { Guests, are_different, is_same_name, name_key }
 import ./money { Currency, Pence }
 import ./party { Bill, Party, Person }
 

@@ -1,8 +1,27 @@
-// The people that a file names, each of them once, however their name is capitalised.
+// The people that a file names, each of them once, however their name was typed.
 import unicode
 import ./party { Person }
 
-pub spec fn is_same_name(a: Str, b: Str) -> Bool { unicode.name_key(a) == unicode.name_key(b) }
+// Phones and word processors choose these shapes without asking.
+fn plain_shape(char: Char) -> Char {
+  match char {
+    '’' | '‘' | '\u{2bc}' | '´' | '`' => '\''
+    '\u{2010}' | '\u{2011}' | '–' => '-'
+    else => char
+  }
+}
+
+// A name without its case, its extra spaces or anything that can't be seen.
+pub fn name_key(name: Str) -> Text {
+  var visible = ""
+  for char in name.chars {
+    if not unicode.is_default_ignorable(char) { visible.push_char(plain_shape(char)) }
+  }
+
+  unicode.name_key(unicode.words(visible).join(" "))
+}
+
+pub spec fn is_same_name(a: Str, b: Str) -> Bool { name_key(a) == name_key(b) }
 
 pub spec fn are_different(names: [Text]) -> Bool {
   every a, first in names {
@@ -13,10 +32,8 @@ pub spec fn are_different(names: [Text]) -> Bool {
 pub type Guests { pub readonly names: List<Text>, by_key: Map<Text, Person> }
   // Nobody is there twice.
   claim are_different(@names)
-  claim every person, name in @names { @by_key.get(unicode.name_key(name)) == person }
-  claim every key, person in @by_key {
-    person < @names.size and unicode.name_key(@names[person]) == key
-  }
+  claim every person, name in @names { @by_key.get(name_key(name)) == person }
+  claim every key, person in @by_key { person < @names.size and name_key(@names[person]) == key }
 
 pub fn Guests.new() -> Guests {
   claim result.names.is_empty()
@@ -29,7 +46,7 @@ pub fn Guests.named(edit self, name: Str) -> Person {
   claim result < @names.size and is_same_name(@names[result], name)
   claim @names == old @names or @names == old @names + [name]
 
-  key = unicode.name_key(name)
+  key = name_key(name)
   if @by_key.get(key) is some(person) { return person }
   @by_key[key] = @names.size
   @names.push(name)

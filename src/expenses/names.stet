@@ -12,10 +12,10 @@ fn names_in(cell: Str) -> List<Text> {
   unicode
     .split_where(cell, char => separates_names(char))
     .map(name => tidy(name))
-    .filter(name => not name.is_empty())
+    .filter(name => not name_key(name).is_empty())
 }
 
-fn means_everyone(name: Str) -> Bool { name.lower_ascii() is "everyone" | "everybody" | "all" }
+fn means_everyone(name: Str) -> Bool { name_key(name) is "everyone" | "everybody" | "all" }
 
 // Words that join people, leave them out or stand in for them.
 const phrase_words: List<Text> = [
@@ -29,11 +29,12 @@ fn is_punctuation(char: Char) -> Bool { unicode.category(char).label.starts_with
 
 // Whether this is something such as "Ann & Bob", "all but Cy", "-Cy" or "?", and not one name.
 fn is_phrase(name: Str) -> Bool {
-  words = unicode.words(name).map(word => unicode.trim_where(word, char => is_punctuation(char)))
+  words = unicode.words(name_key(name))
+    .map(word => unicode.trim_where(word, char => is_punctuation(char)))
   name.find_in(joining_marks) is not none
     or name.starts_with("-")
     or words.all(word => word.is_empty())
-    or words.any(word => means_everyone(word) or phrase_words.has(word.lower_ascii()))
+    or words.any(word => means_everyone(word) or phrase_words.has(word))
 }
 
 // Taken for a person, a phrase would get a share of every bill for everyone. Nor can it be split,
