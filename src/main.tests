@@ -94,3 +94,10 @@ test "an earlier picture, or an empty file, is replaced" with scenarios {
     expect scenarios.read_file("out") == run_command("picnic.csv").stdout
   })
 }
+
+test "a name can't hide the repayments in a terminal" with scenarios {
+  with_tool(() => {
+    expect run_command("-", input: header + "Tea,3,Ann\u{1b}[8m,Bob").stderr
+      == "Bob pays Ann[8m 3.00\n"
+  })
+}
