@@ -261,3 +261,11 @@ test "names that look different are different people" {
   other = each("Zoe Ng", "Zoë", "Zoë Ng 2", "Zoë N")
   expect names_read("Zoë Ng", other) == ["Zoë Ng", other]
 }
+
+test "no name can steer a terminal or turn text around" (text: Text) {
+  steering = each("", "\u{0}", "\u{8}", "\u{1b}[8m", "\u{7f}", "\u{9b}", "\u{202e}", "\u{2067}")
+  cell = "\"A{steering}{text.replace("\"", "")}\""
+  row = each("Tea,1,{cell},Bob", "Tea,1,Bob,{cell}")
+  party = read(header + row) catch Problem(_) { return }
+  for name in party.names { expect not name.chars.any(char => char.is_unsafe_to_print()) }
+}
