@@ -26,7 +26,8 @@
 ## Other rules that a user would notice
 - Odd pennies go to the sharers who have had the fewest so far, and then in the order they're listed.
 - Names match whatever their case, extra spaces, invisible characters, or shape of apostrophe or
-  hyphen, and are shown as first written. `everybody` and `all` mean `everyone`.
+  hyphen, and are shown as first written, less any control characters or direction marks.
+- `everybody` and `all` mean `everyone`.
 - `;`, `,`, `|` or a line break separates names, as does a Chinese, Japanese or Arabic comma or semicolon.
 - A name is refused if it has `&`, `+` or `/`, starts with `-`, or is all punctuation. So is one with
   any of these words: and, plus, with, apart, but, except, excl, excluding, minus, not, without, both,

@@ -8,10 +8,15 @@ fn separates_names(char: Char) -> Bool {
   is_line_break(char) or char is ';' | ',' | '|' | '、' | '，' | '；' | '\u{60c}' | '\u{61b}'
 }
 
+// Drops whatever could steer a terminal, or turn around the words that follow the name.
+fn printable(name: Str) -> Text {
+  unicode.split_where(name, char => char.is_unsafe_to_print() and not char.is_space()).join("")
+}
+
 fn names_in(cell: Str) -> List<Text> {
   unicode
     .split_where(cell, char => separates_names(char))
-    .map(name => tidy(name))
+    .map(name => tidy(printable(name)))
     .filter(name => not name_key(name).is_empty())
 }
 
