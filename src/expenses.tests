@@ -269,3 +269,9 @@ test "no name can steer a terminal or turn text around" (text: Text) {
   party = read(header + row) catch Problem(_) { return }
   for name in party.names { expect not name.chars.any(char => char.is_unsafe_to_print()) }
 }
+
+test "an unrounded amount with a decimal comma isn't taken for thousands" {
+  expect read(
+    "what;amount;paid by;shared by\nTee;2,50;Ann;Bob\nBenzin;33,333;Ann;Bob"
+  ) fails Problem { line: 3, .. }
+}
