@@ -275,3 +275,32 @@ test "an unrounded amount with a decimal comma isn't taken for thousands" {
     "what;amount;paid by;shared by\nTee;2,50;Ann;Bob\nBenzin;33,333;Ann;Bob"
   ) fails Problem { line: 3, .. }
 }
+
+type Thousandths = Int where 0 <= it <= 2_000_000
+type Prices = List<Thousandths> where it.size <= 4
+
+test "a sheet that shows its decimal mark is read to the penny, or has too many places" (
+  prices: Prices,
+) {
+  mark = each(",", ".")
+  var all = copy prices, text = "what;amount;paid by;shared by\n"
+  all.insert(each(0..=prices.size), 2500)
+  for price in all {
+    places = if price % 10 == 0 {
+      (price % 1000 / 10).zero_pad(2)
+    } else {
+      (price % 1000).zero_pad(3)
+    }
+
+    text.add("Tea;{price / 1000}{mark}{places} €;Ann;Bob\n")
+  }
+
+  if all.any(price => price % 10 != 0) {
+    expect read(text) fails Problem(_)
+  } else {
+    expect read(text).bills.map(bill => bill.amount * 10) == all.map(price => Int(price))
+  }
+}
+
+expect problem(header + "Tea,2.50,Ann,\nVilla,\"£1,250\",Ann,\nBoat,\"1,000.50\",Ann,")
+  == "accepted"
