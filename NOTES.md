@@ -36,8 +36,8 @@
   for `what`; `cost` or `price` for `amount`; `payer` or `who paid` for `paid by`; and `sharers`,
   `who shared` or `split between` for `shared by`.
 - Cells may be separated by commas, semicolons, tabs or bars. Rows of empty cells are passed over.
-- `12,50` has a decimal comma and `1,250` has a thousands mark. `1.250` is refused. A bill may be 0.
-  An amount with no sign takes the file's currency.
+- `12,50` has a decimal comma and `1,250` has a thousands mark. `1.250` is refused, and so is a file
+  that uses commas both ways. A bill may be 0. An amount with no sign takes the file's currency.
 - These are refused: a file with no bills, a bill with no description, one with no payer or several,
   a sharer listed twice, and a total above 2^63 - 1 pence.
 - The same file, title and seed always give the same picture.

@@ -4,7 +4,7 @@ part expenses/rows, expenses/names, expenses/rules, expenses/lemmas
 import csv
 import unicode
 import ./guests { Guests, are_different, is_same_name, name_key }
-import ./money { Currency, Pence }
+import ./money { Comma, Currency, Pence }
 import ./party { Bill, Party, Person }
 
 pub data Problem { line: Int, message: Text }
@@ -17,6 +17,7 @@ type Sharers = everyone | only(List<Person>)
 type Tally {
   guests: Guests,
   currency: Currency = :unmarked,
+  comma: Comma? = none,
   total: Pence = 0,
   entries: List<Entry> = [],
 }
@@ -109,6 +110,18 @@ fn Tally.read_amount(edit self, cell: Str, line: Int) -> Pence {
       line,
       message: "this bill is in {currency.sign}, but an earlier one is in {@currency.sign}",
     }
+  }
+
+  // Beside "2,50", the amount "33,333" is far more likely to be unrounded than to be thousands.
+  if money.comma_in(cell) is some(comma) {
+    if @comma is some(earlier) and earlier != comma {
+      fail Problem {
+        line,
+        message: "'{cell}' has a {comma.name} comma, but an earlier amount has a {earlier.name} comma",
+      }
+    }
+
+    @comma = comma
   }
 
   // No balance can be larger than the total, so this keeps every later sum from overflowing.

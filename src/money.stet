@@ -26,9 +26,16 @@ pub fn parse(text: Str) -> (Pence, Currency)? {
   (try parse_number(text), :unmarked)
 }
 
+pub type Comma = decimal | thousands
+
 // A comma is a decimal comma if one or two digits follow it, and otherwise it marks thousands.
+pub fn comma_in(amount: Str) -> Comma? {
+  tail = try amount.cut_last(',').1
+  if tail.bytes.count(byte => byte.is_digit()) <= 2 { :decimal } else { :thousands }
+}
+
 fn parse_number(text: Str) -> Pence? {
-  has_decimal_comma = text.cut_last(',').1 is some(tail) and tail.size <= 2
+  has_decimal_comma = comma_in(text) == :decimal
   (whole, fraction) = if has_decimal_comma { text.cut_last(',') } else { text.cut_last('.') }
   pounds = try parse_grouped(whole, if has_decimal_comma { '.' } else { ',' })
   digits = fraction else "00"
