@@ -304,3 +304,7 @@ test "a sheet that shows its decimal mark is read to the penny, or has too many 
 
 expect problem(header + "Tea,2.50,Ann,\nVilla,\"£1,250\",Ann,\nBoat,\"1,000.50\",Ann,")
   == "accepted"
+
+expect problem(",,,\n" + header + "Tea,3,Ann,Bob") == "accepted"
+expect problem(header + "Tea,3,Ann,Bob\n \n") == "accepted"
+expect problem("what,amount,paid by,shared by,note,note\nTea,3,Ann,Bob,a,b") == "accepted"
