@@ -308,3 +308,32 @@ expect problem(header + "Tea,2.50,Ann,\nVilla,\"£1,250\",Ann,\nBoat,\"1,000.50\
 expect problem(",,,\n" + header + "Tea,3,Ann,Bob") == "accepted"
 expect problem(header + "Tea,3,Ann,Bob\n \n") == "accepted"
 expect problem("what,amount,paid by,shared by,note,note\nTea,3,Ann,Bob,a,b") == "accepted"
+
+data EmptyRow { before_line: u8, cells: CellCount, spaces: Choice }
+type CellCount = Int where 1 <= it <= 9
+type EmptyRows = List<EmptyRow> where it.size <= 25
+
+test "empty rows and extra columns change nothing, wherever they are" (
+  empty_rows: EmptyRows,
+  first_column: u8,
+) {
+  (mark, other) = each((",", ";"), (";", ","), ("\t", ","), ("|", ";"))
+  extra = each("", " ", "note", "a{other}".repeat(9))
+  var lines = List<Text>()
+  for row in ["what/amount/paid by/shared by", "Tea/3/Ann/Bob{other}Cy", "Wine/9/Bob/"] {
+    cells = "{row}/{extra}/{extra}".split('/').map(cell => "{cell}")
+    lines.push(List.filled_by(6, at => cells[(at + Int(first_column)) % 6]).join(mark))
+  }
+
+  for row in empty_rows {
+    cells = List.filled(row.cells, " ".repeat(row.spaces))
+    lines.insert(Int(row.before_line) % (lines.size + 1), cells.join(mark))
+  }
+
+  expect read(lines.join("\n")) == read(header + "Tea,3,Ann,Bob;Cy\nWine,9,Bob,")
+}
+
+test "a bill with too few cells or too many is refused, at its line" {
+  row = each("Tea", "Tea,3,Ann", "Tea,3,Ann,Bob,", "Tea,3,Ann,Bob,Cy")
+  expect read(" \n{header},\n{row}") fails Problem { line: 4, .. }
+}
