@@ -35,7 +35,8 @@
 - Headings match whatever their case, with `_` for a space. `item`, `description` or `bill` can stand
   for `what`; `cost` or `price` for `amount`; `payer` or `who paid` for `paid by`; and `sharers`,
   `who shared` or `split between` for `shared by`.
-- Cells may be separated by commas, semicolons, tabs or bars. Rows of empty cells are passed over.
+- Cells may be separated by commas, semicolons, tabs or bars, whichever the header uses. Rows of empty
+  cells are passed over, wherever they are. Any other row needs as many cells as the header.
 - `12,50` has a decimal comma and `1,250` has a thousands mark. `1.250` is refused, and so is a file
   that uses commas both ways. A bill may be 0. An amount with no sign takes the file's currency.
 - These are refused: a file with no bills, a bill with no description, one with no payer or several,

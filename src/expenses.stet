@@ -1,5 +1,5 @@
 // Reads a CSV of expenses as a party.
-part expenses/rows, expenses/names, expenses/rules, expenses/lemmas
+part expenses/records, expenses/rows, expenses/names, expenses/rules, expenses/lemmas
 
 import csv
 import unicode
@@ -32,52 +32,49 @@ pub fn decode(bytes: [u8]) -> Str {
 pub fn read(text: Str) -> Party {
   // Each row that isn't blank becomes one bill, with that row's amount, payer and sharers.
   claim if succeeds {
-    if csv.rows(text, csv.guess_separator(text)) returns table {
-      table.size > 0
-        and Columns.find(table[0]) returns columns
-        and is_party_for(result, rows_under(columns, table[1..]))
+    if csv.rows(text, separator_of(text)) returns table {
+      filled_rows(table).size > 0
+        and Columns.find(filled_rows(table)[0]) returns columns
+        and is_party_for(result, rows_under(columns, filled_rows(table)[1..]))
     }
   }
 
-  separator = csv.guess_separator(text)
-  var rows = csv.named_reader(text, separator) catch e { fail malformed(e) }
-  header_line = rows.line
-  columns = Columns.find(rows.names) catch Column(column) {
-    fail Problem {
-      line: header_line,
-      message: "the header needs exactly one '{column.heading()}' column",
-    }
+  records = records_in(text, separator_of(text)) catch e { fail malformed(e) }
+  header = records.first() else fail lacks(Column.what, 1)
+  columns = Columns.find(header.cells) catch Column(column) { fail lacks(column, header.line) }
+  if records.size == 1 {
+    fail Problem { line: header.line, message: "no bills follow the header" }
   }
+
+  read_bills(records[1..], columns, header.cells.size)
+}
+
+fn read_bills(records: [Record], columns: Columns, width: Size) -> Party {
+  claim if succeeds { is_party_for(result, rows_under(columns, cells_of(records))) }
 
   var tally = Tally { guests: Guests.new() }
-  spec body = csv.table_of(rows.remaining(), separator)
-  spec var seen = List<List<Text>>()
-  prove rows_under(columns, seen).size == 0
-  while rows.next() catch e { fail malformed(e) } {
-    invariant seen.size <= body.size
-      and csv.table_of(rows.remaining(), separator) == body[seen.size..]
-    invariant csv.has_same_cells(seen, body[..seen.size])
-    invariant fits_in_memory(seen)
-    invariant tally.is_of(rows_under(columns, seen))
+  spec rows = rows_under(columns, cells_of(records))
+  for done, record in records {
+    invariant tally.is_of(rows[..done])
 
-    proof one_more_row(columns, seen, rows.row)
-    if not is_blank(rows.row) {
-      row = columns.read(rows.row)
-      spec before = tally
-      tally.add(row, rows.line)
-      proof adding_keeps_step(before, tally, rows_under(columns, seen), row)
+    if record.cells.size != width {
+      fail malformed(csv.ParseError { line: record.line, kind: :wrong_cell_count })
     }
 
-    spec seen = seen + [rows.row]
-  }
-
-  if tally.entries.is_empty() {
-    fail Problem { line: header_line, message: "no bills follow the header" }
+    row = columns.read(record.cells)
+    spec before = tally
+    tally.add(row, record.line)
+    proof adding_keeps_step(before, tally, rows[..done], row)
+    prove rows[..done] + [row] == rows[..done + 1]
   }
 
   party = tally.split_bills()
-  proof splitting_keeps_step(tally, party, rows_under(columns, seen))
+  proof splitting_keeps_step(tally, party, rows)
   party
+}
+
+fn lacks(column: Column, line: Int) -> Problem {
+  Problem { line, message: "the header needs exactly one '{column.heading()}' column" }
 }
 
 fn malformed(error: csv.ParseError) -> Problem {

@@ -71,10 +71,7 @@ spec fn fits_in_memory(table: [List<Text>]) -> Bool {
   }
 }
 
-proof fn one_more_row(columns: Columns, table: [List<Text>], cells: List<Text>) {
-  claim rows_under(columns, table + [cells])
-    == rows_under(columns, table) + if has_nothing(cells) { [] } else { [columns.row_of(cells)] }
-}
+spec fn cells_of(records: [Record]) -> [List<Text>] { records.map(record => record.cells) }
 
 proof fn adding_keeps_step(before: Tally, after: Tally, rows: [Row], row: Row) {
   require before.is_of(rows), after.follows(before, row)

@@ -68,11 +68,5 @@ fn Columns.read(self, cells: [Text]) -> Row {
   Row { what: cells[@what], amount: cells[@amount], payer: cells[@payer], sharers: cells[@sharers] }
 }
 
-fn is_blank(cells: [Text]) -> Bool {
-  claim result == has_nothing(cells)
-
-  cells.all(cell => cell.chars.all(each => each.is_space()))
-}
-
 // Puts the text on one line, with single spaces between its words.
 fn tidy(text: Str) -> Text { unicode.words(text).join(" ") }

@@ -64,8 +64,12 @@ spec fn Row.mentions(self, name: Text) -> Bool {
 }
 
 // Only a row with nothing in any cell is passed over.
+spec fn filled_rows(table: [List<Text>]) -> [List<Text>] {
+  table.filter(cells => not has_nothing(cells))
+}
+
 spec fn rows_under(columns: Columns, table: [List<Text>]) -> [Row] {
-  table.flat_map(cells => if has_nothing(cells) { [] } else { [columns.row_of(cells)] })
+  table.map(cells => columns.row_of(cells))
 }
 
 spec fn has_nothing(cells: [Text]) -> Bool {
