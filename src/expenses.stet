@@ -30,6 +30,9 @@ pub fn decode(bytes: [u8]) -> Str {
 }
 
 pub fn read(text: Str) -> Party {
+  // A damaged file is refused, and not read as far as the damage.
+  claim if succeeds { is_csv(text, separator_of(text)) }
+
   // Each row that isn't blank becomes one bill, with that row's amount, payer and sharers.
   claim if succeeds {
     if csv.rows(text, separator_of(text)) returns table {

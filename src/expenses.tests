@@ -337,3 +337,8 @@ test "a bill with too few cells or too many is refused, at its line" {
   row = each("Tea", "Tea,3,Ann", "Tea,3,Ann,Bob,", "Tea,3,Ann,Bob,Cy")
   expect read(" \n{header},\n{row}") fails Problem { line: 4, .. }
 }
+
+test "a stray quote is refused, at its line" {
+  row = each("\"Pizza,9,Ann,Bob", "12\" pizza,9,Ann,Bob")
+  expect read("{header}Tea,3,Ann,Bob\n{row}\nWine,9,Bob,Ann") fails Problem { line: 3, .. }
+}

@@ -4,6 +4,7 @@ part of expenses
 data Record { line: Size, cells: List<Text> }
 
 fn records_in(text: Str, separator: csv.Separator) -> List<Record> {
+  claim if succeeds { is_csv(text, separator) }
   claim if succeeds {
     if csv.rows(text, separator) returns table { cells_of(result) == filled_rows(table) }
   }
@@ -15,6 +16,10 @@ fn records_in(text: Str, separator: csv.Separator) -> List<Record> {
     invariant seen.size <= whole.size
       and csv.table_of(rows.remaining(), separator) == whole[seen.size..]
     invariant csv.has_same_cells(seen, whole[..seen.size])
+    invariant if csv.is_table(rows.remaining(), separator, rows.max_cells) {
+      is_csv(text, separator)
+    }
+
     invariant fits_in_memory(seen)
     invariant cells_of(records) == filled_rows(seen)
 

@@ -63,6 +63,11 @@ spec fn Row.mentions(self, name: Text) -> Bool {
   not means_everyone(name) and (names_in(@payer).has(name) or names_in(@sharers).has(name))
 }
 
+// Whether the whole text is well-formed CSV, which is just when `csv.rows` succeeds.
+spec fn is_csv(text: Str, separator: csv.Separator) -> Bool {
+  csv.is_table(csv.without_bom(text, true), separator, Size.largest())
+}
+
 // Only a row with nothing in any cell is passed over.
 spec fn filled_rows(table: [List<Text>]) -> [List<Text>] {
   table.filter(cells => not has_nothing(cells))
