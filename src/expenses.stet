@@ -58,6 +58,7 @@ fn read_bills(records: [Record], columns: Columns, width: Size) -> Party {
   var tally = Tally { guests: Guests.new() }
   spec rows = rows_under(columns, cells_of(records))
   for done, record in records {
+    // The tally has one entry for each row so far, and just the people that they name.
     invariant tally.is_of(rows[..done])
 
     if record.cells.size != width {

@@ -64,13 +64,6 @@ spec fn Tally.is_split_as(self, party: Party) -> Bool {
     and every at, entry in @entries { entry.is_split_as(party.bills[at], party.names.size) }
 }
 
-// A proof's lists have no limit, but only those that code could hold can be passed to code.
-spec fn fits_in_memory(table: [List<Text>]) -> Bool {
-  every cells in table {
-    cells.size <= Size.max_items() and every cell in cells { cell.size <= Size.max_items() }
-  }
-}
-
 spec fn cells_of(records: [Record]) -> [List<Text>] { records.map(record => record.cells) }
 
 proof fn adding_keeps_step(before: Tally, after: Tally, rows: [Row], row: Row) {

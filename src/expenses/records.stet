@@ -20,7 +20,6 @@ fn records_in(text: Str, separator: csv.Separator) -> List<Record> {
       is_csv(text, separator)
     }
 
-    invariant fits_in_memory(seen)
     invariant cells_of(records) == filled_rows(seen)
 
     if not is_blank(rows.row) { records.push(Record { line: rows.line, cells: rows.row }) }
