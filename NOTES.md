@@ -8,6 +8,17 @@
   then disagree. The thread keeps its true thickness, and a trail of dots marks its way.
 - **Is `Ann & Bob` two people, or a couple with one purse?** We refuse it, and `everyone except Cy`
   too. They could be understood instead. This also refuses a real name such as Jo But.
+- **Should the file list its guests?** We assume not, so any new spelling is a new person, who shares
+  every bill for everyone: a typo, `MaryJo` beside `Mary Jo`, `Bob Cy` with no separator, `me`, a phrase
+  in another language, or Turkish `IŞIK` beside `Işık`. With a guest list, all could be refused.
+- **Should a `currency` column count?** It's ignored like any other, so 30 GBP and 3000 JPY are added
+  up as one currency. We could refuse a file in which that column varies.
+- **Is a lone `€1,659` thousands?** We take it so, unless another amount has a decimal comma. We could
+  refuse it, and ask for `1659` or `1,659.00`.
+- **How large a party has to work?** There's no limit, but a browser can't open the largest pictures
+  (see README.md), and by 25 payers two colours look the same. We could warn, or draw several slates.
+- **Must the repayments be the fewest possible?** We take "a few" to mean fewer than there are people.
+  Six people may get five repayments where four would do.
 
 ## Rules that must always hold
 1. Making the repayments squares everybody, to the penny.
@@ -44,6 +55,6 @@
 - The same file, title and seed always give the same picture.
 - The biggest spender is the only oak, and stands in the middle. Someone who paid nothing still has
   a small crown. Colours are easy to tell apart for up to ten payers, and less so beyond that.
-- Bills go downward in the file's order, in beds of up to eight. Each bed has fresh roots, with
-  everyone's name repeated.
+- Bills fill beds of up to eight, in the file's order. Within a bed each lies as high as it fits, which
+  may be above an earlier one. Each bed has fresh roots, with everyone's name repeated.
 - A line of a label with a character that the chalk lettering lacks is set in the viewer's font.
