@@ -1,24 +1,11 @@
 # Notes
 
 ## Open questions about the spec
-- **What does the CSV look like?** The spec doesn't say. README.md gives the format that we chose.
-- **Are there refunds, or unequal shares?** We assume not. A negative amount is refused, since a
-  thread can't have a negative thickness, and a bill is split evenly.
-- **What if a share is too small to see on the one scale?** "One scale" and "can be followed by eye"
-  then disagree. The thread keeps its true thickness, and a trail of dots marks its way.
-- **Is `Ann & Bob` two people, or a couple with one purse?** We refuse it, and `everyone except Cy`
-  too. They could be understood instead. This also refuses a real name such as Jo But.
 - **Should the file list its guests?** We assume not, so any new spelling is a new person, who shares
   every bill for everyone: a typo, `MaryJo` beside `Mary Jo`, `Bob Cy` with no separator, `me`, a phrase
   in another language, or Turkish `IŞIK` beside `Işık`. With a guest list, all could be refused.
 - **Should a `currency` column count?** It's ignored like any other, so 30 GBP and 3000 JPY are added
   up as one currency. We could refuse a file in which that column varies.
-- **Is a lone `€1,659` thousands?** We take it so, unless another amount has a decimal comma. We could
-  refuse it, and ask for `1659` or `1,659.00`.
-- **How large a party has to work?** There's no limit, but a browser can't open the largest pictures
-  (see README.md), and by 25 payers two colours look the same. We could warn, or draw several slates.
-- **Must the repayments be the fewest possible?** We take "a few" to mean fewer than there are people.
-  Six people may get five repayments where four would do.
 
 ## Rules that must always hold
 1. Making the repayments squares everybody, to the penny.
@@ -48,13 +35,12 @@
   `who shared` or `split between` for `shared by`.
 - Cells may be separated by commas, semicolons, tabs or bars, whichever the header uses. Rows of empty
   cells are passed over, wherever they are. Any other row needs as many cells as the header.
-- `12,50` has a decimal comma and `1,250` has a thousands mark. `1.250` is refused, and so is a file
-  that uses commas both ways. A bill may be 0. An amount with no sign takes the file's currency.
+- `1.250` is refused. A bill may be 0. An amount with no sign takes the file's currency.
 - These are refused: a file with no bills, a bill with no description, one with no payer or several,
   a sharer listed twice, and a total above 2^63 - 1 pence.
 - The same file, title and seed always give the same picture.
 - The biggest spender is the only oak, and stands in the middle. Someone who paid nothing still has
-  a small crown. Colours are easy to tell apart for up to ten payers, and less so beyond that.
+  a small crown.
 - Bills fill beds of up to eight, in the file's order. Within a bed each lies as high as it fits, which
   may be above an earlier one. Each bed has fresh roots, with everyone's name repeated.
 - A line of a label with a character that the chalk lettering lacks is set in the viewer's font.
