@@ -342,3 +342,8 @@ test "a stray quote is refused, at its line" {
   row = each("\"Pizza,9,Ann,Bob", "12\" pizza,9,Ann,Bob")
   expect read("{header}Tea,3,Ann,Bob\n{row}\nWine,9,Bob,Ann") fails Problem { line: 3, .. }
 }
+
+test "yen aren't added to pounds" {
+  sheet = "what,amount,currency,paid by,shared by\nTaxi,30,GBP,Ann,everyone\nRamen,3000,JPY,Bob,everyone\n"
+  expect problem(sheet) == "3: this bill is in 'JPY', but an earlier one is in 'GBP'"
+}
