@@ -42,6 +42,14 @@ pub fn read(text: Str) -> Party {
     }
   }
 
+  // A file is refused if a `currency` column names two currencies.
+  claim if succeeds {
+    if csv.rows(text, separator_of(text)) returns table {
+      filled_rows(table).size > 0
+        and is_in_one_currency(filled_rows(table)[0], filled_rows(table)[1..])
+    }
+  }
+
   records = records_in(text, separator_of(text)) catch e { fail malformed(e) }
   header = records.first() else fail lacks(Column.what, 1)
   columns = Columns.find(header.cells) catch Column(column) { fail lacks(column, header.line) }

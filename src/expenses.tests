@@ -347,3 +347,45 @@ test "yen aren't added to pounds" {
   sheet = "what,amount,currency,paid by,shared by\nTaxi,30,GBP,Ann,everyone\nRamen,3000,JPY,Bob,everyone\n"
   expect problem(sheet) == "3: this bill is in 'JPY', but an earlier one is in 'GBP'"
 }
+
+table Tender | spellings: Str {
+  blank      | "/ /\u{a0}"
+  gbp        | "GBP/gbp/ Gbp\u{a0}"
+  pound      | "£/ £/£ "
+  zloty      | "zł/ZŁ/ Zł"
+}
+
+data CurrencyCell { tender: Tender, spelling: Choice }
+type CurrencyCells = List<CurrencyCell> where 1 <= it.size <= 6
+
+fn CurrencyCell.text(self) -> Str { @tender.spellings.split('/').list()[@spelling] }
+
+test "a currency column changes nothing, or is refused where it first differs" (
+  cells: CurrencyCells,
+  manner: Manner,
+) {
+  heading = each("currency", "CURRENCY", " Currency_")
+  var text = manner.line(["what", "amount", "paid by", "shared by", heading])
+  for cell in cells {
+    text.add("\n" + manner.line(["Tea", "3", "Ann", "Bob", cell.text()]))
+  }
+
+  named = cells.filter(cell => cell.tender != :blank)
+  if cells.find_where(cell => cell.tender != :blank and cell.tender != named[0].tender)
+      is some(at) {
+    (first, other) = (unicode.trim(named[0].text()), unicode.trim(cells[at].text()))
+    expect problem(text)
+      == "{2 * at + 3}: this bill is in '{other}', but an earlier one is in '{first}'"
+  } else {
+    expect read(text) == read(header + "Tea,3,Ann,Bob\n".repeat(cells.size))
+  }
+}
+
+test "every currency column is checked by itself, and no other column is" {
+  start = "currency,what,amount,paid by,shared by,Currency,old currency\nGBP,Tea,£3,Ann,,EUR,USD\n"
+  expect problem(start + "GBP,Tea,3,Ann,,EUR,JPY") == "accepted"
+  expect problem(start + "USD,Tea,$3,Ann,,EUR,USD")
+    == "3: this bill is in 'USD', but an earlier one is in 'GBP'"
+  expect problem(start + "GBP,Tea,3,Ann,,JPY,USD\nJPY,Tea,3,Ann,,EUR,USD")
+    == "3: this bill is in 'JPY', but an earlier one is in 'EUR'"
+}

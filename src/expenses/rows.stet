@@ -11,9 +11,9 @@ table Column | headings: Str {
 
 fn Column.heading(self) -> Str { @headings.cut('|').0 }
 
-fn Column.is_headed(self, heading: Str) -> Bool {
-  @headings.split('|').has(tidy(heading.replace("_", " ")).lower_ascii())
-}
+fn heading_key(heading: Str) -> Text { tidy(heading.replace("_", " ")).lower_ascii() }
+
+fn Column.is_headed(self, heading: Str) -> Bool { @headings.split('|').has(heading_key(heading)) }
 
 spec fn Column.is_only_at(self, header: [Text], position: Size) -> Bool {
   position < header.size and every at, heading in header {

@@ -63,6 +63,25 @@ spec fn Row.mentions(self, name: Text) -> Bool {
   not means_everyone(name) and (names_in(@payer).has(name) or names_in(@sharers).has(name))
 }
 
+// No two rows disagree in any column that's headed `currency`.
+spec fn is_in_one_currency(header: [Text], table: [List<Text>]) -> Bool {
+  opaque
+  every at, heading in header {
+    if heading_key(heading) returns key and key == "currency" {
+      every a in table {
+        every b in table { at < a.size and at < b.size and may_be_added(a[at], b[at]) }
+      }
+    }
+  }
+}
+
+// Whether two currencies are the same but for case and surrounding spaces, or one is blank.
+spec fn may_be_added(a: Str, b: Str) -> Bool {
+  if max(a.size, b.size) > Size.max_items() { return false }  // Only a proof has such a string.
+  (first, second) = (unicode.name_key(a), unicode.name_key(b))
+  first == second or first.is_empty() or second.is_empty()
+}
+
 // Whether the whole text is well-formed CSV, which is just when `csv.rows` succeeds.
 spec fn is_csv(text: Str, separator: csv.Separator) -> Bool {
   csv.is_table(csv.without_bom(text, true), separator, Size.largest())
