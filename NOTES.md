@@ -4,8 +4,6 @@
 - **Should the file list its guests?** We assume not, so any new spelling is a new person, who shares
   every bill for everyone: a typo, `MaryJo` beside `Mary Jo`, `Bob Cy` with no separator, `me`, a phrase
   in another language, or Turkish `IŞIK` beside `Işık`. With a guest list, all could be refused.
-- **Should a `currency` column count?** It's ignored like any other, so 30 GBP and 3000 JPY are added
-  up as one currency. We could refuse a file in which that column varies.
 
 ## Rules that must always hold
 1. Making the repayments squares everybody, to the penny.
@@ -20,6 +18,7 @@
 8. Each row is one bill, with that row's amount, payer and sharers, and `everyone` leaves nobody out.
 9. The picture never replaces the expenses. `-o` only replaces a file that's empty, or that starts
    with `<svg` or `<?xml`.
+10. A file whose `currency` column names two currencies is never settled.
 
 ## Other rules that a user would notice
 - Odd pennies go to the sharers who have had the fewest so far, and then in the order they're listed.
@@ -33,6 +32,8 @@
 - Headings match whatever their case, with `_` for a space. `item`, `description` or `bill` can stand
   for `what`; `cost` or `price` for `amount`; `payer` or `who paid` for `paid by`; and `sharers`,
   `who shared` or `split between` for `shared by`.
+- If several columns are headed `currency`, each is checked by itself. They aren't compared with each
+  other, or with the signs beside the amounts.
 - Cells may be separated by commas, semicolons, tabs or bars, whichever the header uses. Rows of empty
   cells are passed over, wherever they are. Any other row needs as many cells as the header.
 - `1.250` is refused. A bill may be 0. An amount with no sign takes the file's currency.

@@ -1,5 +1,6 @@
 // Reads a CSV of expenses as a party.
-part expenses/records, expenses/rows, expenses/names, expenses/rules, expenses/lemmas
+part expenses/records, expenses/rows, expenses/names, expenses/currencies
+part expenses/rules, expenses/lemmas
 
 import csv
 import unicode
@@ -57,21 +58,30 @@ pub fn read(text: Str) -> Party {
     fail Problem { line: header.line, message: "no bills follow the header" }
   }
 
-  read_bills(records[1..], columns, header.cells.size)
+  read_bills(records[1..], columns, header.cells)
 }
 
-fn read_bills(records: [Record], columns: Columns, width: Size) -> Party {
+fn read_bills(records: [Record], columns: Columns, header: [Text]) -> Party {
   claim if succeeds { is_party_for(result, rows_under(columns, cells_of(records))) }
+  claim if succeeds { is_in_one_currency(header, cells_of(records)) }
 
-  var tally = Tally { guests: Guests.new() }
+  var tally = Tally { guests: Guests.new() }, currencies = currency_columns(header)
+  spec found = currencies
   spec rows = rows_under(columns, cells_of(records))
   for done, record in records {
     // The tally has one entry for each row so far, and just the people that they name.
     invariant tally.is_of(rows[..done])
+    invariant currencies.size == found.size
+      and every at, column in currencies { column.position == found[at].position }
+    invariant every column in currencies {
+      every earlier in 0..done { column.allows(records[earlier].cells) }
+    }
 
-    if record.cells.size != width {
+    if record.cells.size != header.size {
       fail malformed(csv.ParseError { line: record.line, kind: :wrong_cell_count })
     }
+
+    for edit column in currencies { column.check(record) }
 
     row = columns.read(record.cells)
     spec before = tally

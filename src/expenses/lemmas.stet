@@ -64,6 +64,14 @@ spec fn Tally.is_split_as(self, party: Party) -> Bool {
     and every at, entry in @entries { entry.is_split_as(party.bills[at], party.names.size) }
 }
 
+// Whether a row's cell in this column is blank, or has the column's currency.
+spec fn CurrencyColumn.allows(self, cells: [Text]) -> Bool {
+  @position < cells.size
+    and (unicode.name_key(cells[@position]).is_empty()
+      or (@currency is some(currency)
+        and unicode.name_key(cells[@position]) == unicode.name_key(currency)))
+}
+
 spec fn cells_of(records: [Record]) -> [List<Text>] { records.map(record => record.cells) }
 
 proof fn adding_keeps_step(before: Tally, after: Tally, rows: [Row], row: Row) {

@@ -1,0 +1,42 @@
+// Checks that each `currency` column names just one currency.
+part of expenses
+
+// `currency` is the column's first cell that isn't blank, once there has been one.
+data CurrencyColumn { position: Size, currency: Text? = none }
+
+fn currency_columns(header: [Text]) -> List<CurrencyColumn> {
+  claim every column in result { column.position < header.size }
+  claim every at, heading in header {
+    if heading_key(heading) returns key and key == "currency" {
+      any column in result { column.position == at }
+    }
+  }
+
+  var columns = List<CurrencyColumn>()
+  for position, heading in header {
+    if heading_key(heading) == "currency" { columns.push(CurrencyColumn { position }) }
+  }
+
+  columns
+}
+
+fn CurrencyColumn.check(edit self, record: Record) {
+  claim @position == old @position
+  claim old @currency is none or @currency == old @currency
+  claim if succeeds { @allows(record.cells) }
+
+  cell = record.cells[@position]
+  key = unicode.name_key(cell)
+  if key.is_empty() { return }
+  earlier = @currency else {
+    @currency = cell
+    return
+  }
+
+  if key != unicode.name_key(earlier) {
+    fail Problem {
+      line: record.line,
+      message: "this bill is in '{unicode.trim(cell)}', but an earlier one is in '{unicode.trim(earlier)}'",
+    }
+  }
+}
