@@ -389,3 +389,10 @@ test "every currency column is checked by itself, and no other column is" {
   expect problem(start + "GBP,Tea,3,Ann,,JPY,USD\nJPY,Tea,3,Ann,,EUR,USD")
     == "3: this bill is in 'JPY', but an earlier one is in 'EUR'"
 }
+
+test "an amount isn't taken for a person" {
+  expect problem(header + "Cake,£12,Bob,everyone\nVilla,£1,250.00,Ann\n")
+    == "3: '250.00' is an amount, and can't be a name"
+  expect problem(header + "Taxi,£12,Tom 2,Tom 2; 50 Cent\nBus,£12,Ann,4\n")
+    == "3: '4' is an amount, and can't be a name"
+}
