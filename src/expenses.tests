@@ -396,3 +396,21 @@ test "an amount isn't taken for a person" {
   expect problem(header + "Taxi,£12,Tom 2,Tom 2; 50 Cent\nBus,£12,Ann,4\n")
     == "3: '4' is an amount, and can't be a name"
 }
+
+test "however an amount is written, it's never a payer or a sharer" (
+  pence: Pence,
+  currency: Currency,
+) {
+  (pounds, pennies) = (pence / 100, (pence % 100).zero_pad(2))
+  number = each("{pounds}", "{pounds}.{pennies}", "{pounds},{pennies}", pounds.with_commas())
+  amount = each("{currency.sign}{number}", " {number}\u{a0}{currency.sign}\u{200b}")
+  expect names_read(amount, "Ann") fails Problem { line: 2, .. }
+  for others in ["", "Bob; ", "everyone; "] {
+    expect names_read("Ann", "{others}{amount}") fails Problem { line: 2, .. }
+  }
+}
+
+test "a name may have a number in it" (number: u16) {
+  name = each("Tom {number}", "{number} Cent", "R{number}")
+  expect names_read(name, name) == [name]
+}

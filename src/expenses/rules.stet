@@ -14,6 +14,7 @@ spec fn Row.became(self, bill: Bill, party: Party) -> Bool {
   bill.what == tidy(@what)
     and @costs(bill.amount, party.currency)
     and @is_paid_by(bill.payer, party.names)
+    and @names_no_amount()
     and every person, name in party.names {
       bill.helpings(person) == if @is_shared_by(name) { 1 } else { 0 }
     }
@@ -30,6 +31,13 @@ spec fn Row.is_paid_by(self, payer: Person, names: [Text]) -> Bool {
     and names_in(@payer).size == 1
     and not means_everyone(names_in(@payer)[0])
     and is_same_name(names[payer], names_in(@payer)[0])
+}
+
+// Neither the payer nor any sharer has a name that would be accepted as an amount.
+spec fn Row.names_no_amount(self) -> Bool { has_no_amount(@payer) and has_no_amount(@sharers) }
+
+spec fn has_no_amount(cell: Str) -> Bool {
+  every name in names_in(cell) { money.parse(name_key(name)) is none }
 }
 
 spec fn Row.is_shared_by(self, name: Text) -> Bool {
