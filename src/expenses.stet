@@ -112,8 +112,8 @@ fn Tally.add(edit self, row: Row, line: Int) {
   }
 
   amount = @read_amount(tidy(row.amount), line)
-  refuse_phrases(row.payer, line)
-  refuse_phrases(row.sharers, line)
+  check_names(row.payer, line)
+  check_names(row.sharers, line)
   payer = read_payer(edit @guests, row, line)
   sharers = read_sharers(edit @guests, row, line)
   @entries.push(Entry { what, amount, payer, sharers })

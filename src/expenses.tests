@@ -230,8 +230,7 @@ test "words for the whole party, or for nobody, never become a guest" {
 }
 
 test "a name that only resembles such words is accepted" {
-  name =
-    each("Sandy", "Allan Butt", "Mary-Jo", "J. R. O'Neil Jr.", "Tom (2)", "Or", "花子", "🦊", "7")
+  name = each("Sandy", "Allan Butt", "Mary-Jo", "J. R. O'Neil Jr.", "Tom (2)", "Or", "花子", "🦊")
   expect names_read(name, name) == [name]
 }
 

@@ -17,6 +17,7 @@ spec fn Entry.is_for(self, row: Row, names: [Text], currency: Currency) -> Bool 
   @what == tidy(row.what)
     and row.costs(@amount, currency)
     and row.is_paid_by(@payer, names)
+    and row.names_no_amount()
     and @sharers.are_those_in(row, names)
     and has_all_in(names, row.sharers)
 }

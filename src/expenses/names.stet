@@ -42,15 +42,26 @@ fn is_phrase(name: Str) -> Bool {
     or words.any(word => means_everyone(word) or phrase_words.has(word))
 }
 
-// Taken for a person, a phrase would get a share of every bill for everyone. Nor can it be split,
-// since "Ann & Bob" may be two people, or a couple with one share.
-fn refuse_phrases(cell: Str, line: Int) {
+// Says why a name can't be a person's, if it can't.
+fn objection_to(name: Str) -> Text? {
+  claim if result is none { money.parse(name_key(name)) is none }
+
+  // An amount lands among the names if it has a comma and no quotes.
+  if money.parse(name_key(name)) is not none { return "'{name}' is an amount, and can't be a name" }
+
+  // Taken for a person, a phrase would get a share of every bill for everyone. Nor can it be split,
+  // since "Ann & Bob" may be two people, or a couple with one share.
+  if not means_everyone(name) and is_phrase(name) {
+    return "'{name}' isn't plainly one person; name one payer, and list sharers as in 'Ann; Bob'"
+  }
+
+  none
+}
+
+fn check_names(cell: Str, line: Int) {
+  claim if succeeds { has_no_amount(cell) }
+
   for name in names_in(cell) {
-    if not means_everyone(name) and is_phrase(name) {
-      fail Problem {
-        line,
-        message: "'{name}' isn't plainly one person; name one payer, and list sharers as in 'Ann; Bob'",
-      }
-    }
+    if objection_to(name) is some(message) { fail Problem { line, message } }
   }
 }
