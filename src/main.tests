@@ -101,3 +101,13 @@ test "a name can't hide the repayments in a terminal" with scenarios {
       == "Bob pays Ann[8m 3.00\n"
   })
 }
+
+test "with a guest list, a typo doesn't become a guest" with scenarios {
+  with_tool(() => {
+    sheet = header + "Villa,£900,Ann,everyone\nTea,£12,Chloé,Chloe; Bob\n"
+    expect run_command("- --guests 'Ann; Bob; Chloé'", input: sheet) == CommandResult {
+      exit_code: 1,
+      stderr: "underground: line 3: 'Chloe' isn't on the guest list\n",
+    }
+  })
+}
