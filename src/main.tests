@@ -1,5 +1,7 @@
 // These tests run the real main on a simulated machine.
+import unicode
 import server/scenarios { CommandResult, run_command }
+import ./money
 
 const header = "what,amount,paid by,shared by\n"
 const picnic = header + "Cheese,£30,Ann,everyone\nCider,£5,Bob,Cy\n"
@@ -109,5 +111,74 @@ test "with a guest list, a typo doesn't become a guest" with scenarios {
       exit_code: 1,
       stderr: "underground: line 3: 'Chloe' isn't on the guest list\n",
     }
+  })
+}
+
+const friends: List<Text> = ["Ann", "Mary Jo", "Chloé", "Chloe", "MaryJo"]
+
+type Friend = Int where 0 <= it <= 4
+type Friends = List<Friend> where it.size <= 6
+data Treat { pence: u16, payer: Friend, sharers: Friends, is_for_everyone: Bool }
+type Treats = List<Treat> where 1 <= it.size <= 3
+
+fn names_of(people: [Friend]) -> Text { people.map(each => friends[each]).join("; ") }
+
+test "the guests are billed for their shares, and the first stranger is refused" (
+  host: Friend,
+  others: Friends,
+  treats: Treats,
+) with scenarios {
+  set_time_limit(120s)
+  named = treats.flat_map(treat => [treat.payer] + treat.sharers)
+  guests = Set.of([host] + others + named[..each(0, named.size - 1, named.size)]).keys()
+  var sheet: Text = header, refusal: Text? = none, owed = [0; 5], odd_pennies = [0; 5]
+  for at, treat in treats {
+    (pence, listed) = (Int(treat.pence), Set.of(treat.sharers).keys())
+    cells = unicode.upper("{friends[treat.payer]},{names_of(listed)}")
+    everyone = if treat.is_for_everyone { "; everyone" } else { "" }
+    sheet.add("Tea,{pence / 100}.{(pence % 100).zero_pad(2)},{cells}{everyone}\n")
+    for each in [treat.payer] + listed {
+      if refusal is none and not guests.has(each) {
+        refusal = "line {at + 2}: '{unicode.upper(friends[each])}' isn't on the guest list"
+      }
+    }
+
+    sharers = if treat.is_for_everyone or listed.is_empty() { guests } else { listed }
+    owed[treat.payer] += pence
+    for turn, each in sharers.sorted_by(each => odd_pennies[each]) {
+      odd_penny = if turn < pence % sharers.size { 1 } else { 0 }
+      owed[each] -= pence / sharers.size + odd_penny
+      odd_pennies[each] += odd_penny
+    }
+  }
+
+  with_tool(() => {
+    outcome = run_command("- --guests '{names_of(guests)}'", input: sheet)
+    if refusal is some(message) {
+      expect outcome == CommandResult { exit_code: 1, stderr: "underground: {message}\n" }
+      return
+    }
+
+    expect outcome.exit_code == 0
+    for each, name in friends {
+      expect pence_repaid_to(name, outcome.stderr) == owed[each]
+      expect outcome.stdout.contains("aria-label='{name} paid ") == guests.has(each)
+    }
+  })
+}
+
+// What the listed repayments give to someone, less what they take.
+fn pence_repaid_to(name: Str, repayments: Str) -> Int {
+  repayments.lines().sum(line => {
+    (who, some(amount)) = line.cut_last(' ') else panic("a line has several words")
+    sign = if who.ends_with(" pays {name}") {
+      1
+    } else if who.starts_with("{name} pays ") {
+      -1
+    } else {
+      return 0
+    }
+
+    sign * (money.parse(amount) else panic("a repayment ends with its amount")).0
   })
 }
