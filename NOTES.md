@@ -1,9 +1,7 @@
 # Notes
 
 ## Open questions about the spec
-- **Should the file list its guests?** We assume not, so any new spelling is a new person, who shares
-  every bill for everyone: a typo, `MaryJo` beside `Mary Jo`, `Bob Cy` with no separator, `me`, a phrase
-  in another language, or Turkish `IŞIK` beside `Işık`. With a guest list, all could be refused.
+None.
 
 ## Rules that must always hold
 1. Making the repayments squares everybody, to the penny.
@@ -19,6 +17,8 @@
 9. The picture never replaces the expenses. `-o` only replaces a file that's empty, or that starts
    with `<svg` or `<?xml`.
 10. A file whose `currency` column names two currencies is never settled.
+11. With a guest list, the people who are drawn, and who share a bill for everyone, are exactly those
+    on it, and nobody else pays or is paid.
 
 ## Other rules that a user would notice
 - Odd pennies go to the sharers who have had the fewest so far, and then in the order they're listed.

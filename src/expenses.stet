@@ -30,7 +30,8 @@ pub fn decode(bytes: [u8]) -> Str {
   fail Problem { line: line + 1, message: "the file isn't UTF-8 text" }
 }
 
-pub fn read(text: Str) -> Party {
+// If `guests` is a closed list, the file may name nobody else.
+pub fn read(text: Str, guests: Guests = Guests.new()) -> Party {
   // A damaged file is refused, and not read as far as the damage.
   claim if succeeds { is_csv(text, separator_of(text)) }
 
@@ -39,7 +40,7 @@ pub fn read(text: Str) -> Party {
     if csv.rows(text, separator_of(text)) returns table {
       filled_rows(table).size > 0
         and Columns.find(filled_rows(table)[0]) returns columns
-        and is_party_for(result, rows_under(columns, filled_rows(table)[1..]))
+        and is_party_for(result, rows_under(columns, filled_rows(table)[1..]), guests)
     }
   }
 
@@ -58,19 +59,22 @@ pub fn read(text: Str) -> Party {
     fail Problem { line: header.line, message: "no bills follow the header" }
   }
 
-  read_bills(records[1..], columns, header.cells)
+  read_bills(records[1..], columns, header.cells, guests)
 }
 
-fn read_bills(records: [Record], columns: Columns, header: [Text]) -> Party {
-  claim if succeeds { is_party_for(result, rows_under(columns, cells_of(records))) }
+fn read_bills(records: [Record], columns: Columns, header: [Text], guests: Guests) -> Party {
+  claim if succeeds {
+    is_party_for(result, rows_under(columns, cells_of(records)), guests)
+  }
+
   claim if succeeds { is_in_one_currency(header, cells_of(records)) }
 
-  var tally = Tally { guests: Guests.new() }, currencies = currency_columns(header)
+  var tally = Tally { guests }, currencies = currency_columns(header)
   spec found = currencies
   spec rows = rows_under(columns, cells_of(records))
   for done, record in records {
-    // The tally has one entry for each row so far, and just the people that they name.
-    invariant tally.is_of(rows[..done])
+    // The tally has one entry for each row so far, and just the people that they and the list name.
+    invariant tally.is_of(rows[..done], guests)
     invariant currencies.size == found.size
       and every at, column in currencies { column.position == found[at].position }
     invariant every column in currencies {
@@ -86,12 +90,12 @@ fn read_bills(records: [Record], columns: Columns, header: [Text]) -> Party {
     row = columns.read(record.cells)
     spec before = tally
     tally.add(row, record.line)
-    proof adding_keeps_step(before, tally, rows[..done], row)
+    proof adding_keeps_step(before, tally, rows[..done], row, guests)
     prove rows[..done] + [row] == rows[..done + 1]
   }
 
   party = tally.split_bills()
-  proof splitting_keeps_step(tally, party, rows)
+  proof splitting_keeps_step(tally, party, rows, guests)
   party
 }
 
@@ -101,6 +105,10 @@ fn lacks(column: Column, line: Int) -> Problem {
 
 fn malformed(error: csv.ParseError) -> Problem {
   Problem { line: error.line, message: "{error.kind.message()}" }
+}
+
+fn stranger(name: Str, line: Int) -> Problem {
+  Problem { line, message: "'{name}' isn't on the guest list" }
 }
 
 fn Tally.add(edit self, row: Row, line: Int) {
@@ -156,7 +164,7 @@ fn read_payer(edit guests: Guests, row: Row, line: Int) -> Person {
     fail Problem { line, message: "a bill needs exactly one payer" }
   }
 
-  guests.named(names[0])
+  guests.named(names[0]) else fail stranger(names[0], line)
 }
 
 fn read_sharers(edit guests: Guests, row: Row, line: Int) -> Sharers {
@@ -164,7 +172,7 @@ fn read_sharers(edit guests: Guests, row: Row, line: Int) -> Sharers {
     result.are_those_in(row, guests.names) and has_all_in(guests.names, row.sharers)
   }
 
-  claim (old guests.names).is_prefix_of(guests.names)
+  claim guests.grew_from(old guests)
   claim every at in (old guests.names).size..guests.names.size { row.mentions(guests.names[at]) }
 
   names = names_in(row.sharers)
@@ -182,7 +190,7 @@ fn read_sharers(edit guests: Guests, row: Row, line: Int) -> Sharers {
     }
 
     if means_everyone(name) { continue }
-    person = guests.named(name)
+    person = guests.named(name) else fail stranger(name, line)
     if people.has(person) {
       fail Problem { line, message: "'{name}' shares this bill twice" }
     }

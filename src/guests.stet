@@ -1,4 +1,4 @@
-// The people that a file names, each of them once, however their name was typed.
+// The people that a file or a guest list names, each of them once, however their name was typed.
 import unicode
 import ./party { Person }
 
@@ -29,26 +29,47 @@ pub spec fn are_different(names: [Text]) -> Bool {
   }
 }
 
-pub type Guests { pub readonly names: List<Text>, by_key: Map<Text, Person> }
+pub type Guests {
+  pub readonly names: List<Text>,
+  pub readonly is_closed: Bool = false,
+  by_key: Map<Text, Person>,
+}
   // Nobody is there twice.
   claim are_different(@names)
   claim every person, name in @names { @by_key.get(name_key(name)) == person }
   claim every key, person in @by_key { person < @names.size and name_key(@names[person]) == key }
 
 pub fn Guests.new() -> Guests {
-  claim result.names.is_empty()
+  claim result.names.is_empty() and not result.is_closed
 
   Guests { names: [], by_key: Map() }
 }
 
-// Finds a person, and adds them if they're new.
-pub fn Guests.named(edit self, name: Str) -> Person {
-  claim result < @names.size and is_same_name(@names[result], name)
-  claim @names == old @names or @names == old @names + [name]
+// From now on, nobody can be added.
+pub fn Guests.close(edit self) { @is_closed = true }
+
+// Finds a person. Someone new is added, unless the list is closed.
+pub fn Guests.named(edit self, name: Str) -> Person? {
+  claim if result is some(person) {
+    person < @names.size and is_same_name(@names[person], name)
+  } else {
+    @is_closed
+  }
+
+  claim @names == old @names or (not @is_closed and @names == old @names + [name])
+  claim @is_closed == old @is_closed
 
   key = name_key(name)
   if @by_key.get(key) is some(person) { return person }
+  if @is_closed { return none }
   @by_key[key] = @names.size
   @names.push(name)
   @names.size - 1
+}
+
+// Whether these are the guests `before`, and any who have been let in since.
+pub spec fn Guests.grew_from(self, before: Guests) -> Bool {
+  @is_closed == before.is_closed
+    and before.names.is_prefix_of(@names)
+    and (not @is_closed or @names == before.names)
 }

@@ -3,6 +3,7 @@ import cli
 import io
 import system
 import ./expenses
+import ./guests { Guests }
 import ./invent
 import ./party { Party }
 import ./picture
@@ -12,6 +13,7 @@ import ./settle { Repayment }
 data Options {
   file: cli.FileOrDash?,  // a CSV of what, amount, paid by and shared by (default: invent a party)
   out: cli.File?,  // save the picture here (default: print it)
+  guests: Text?,  // everyone who was there, as in "Ann; Bob" (default: whoever the file names)
   title: Text = "Settling Up Underground",  // the heading on the slate
   seed: Int?,  // choose the invented party and the scenery
 }
@@ -20,12 +22,23 @@ Options is cli.Cli { file as "FILE", out as "-o --out" }
 
 data Failure { exit_code: u8, message: Text }
 
-fn read_party(file: cli.FileOrDash) -> Party {
+fn read_guests(options: Options) -> Guests {
+  list = options.guests else return Guests.new()
+  if options.file is none {
+    fail Failure { exit_code: 2, message: "--guests needs a file of expenses" }
+  }
+
+  expenses.read_guest_list(list) catch e {
+    fail Failure { exit_code: 2, message: "--guests: {e.message}" }
+  }
+}
+
+fn read_party(file: cli.FileOrDash, guests: Guests) -> Party {
   bytes = io.reader_or_stdin(file.path()).read_all() catch e {
     fail Failure { exit_code: 2, message: "{e}" }
   }
 
-  expenses.read(expenses.decode(bytes)) catch e {
+  expenses.read(expenses.decode(bytes), guests) catch e {
     fail Failure { exit_code: 1, message: "line {e.line}: {e.message}" }
   }
 }
@@ -61,11 +74,12 @@ fn refuse_to_lose_data(out: Path) {
 }
 
 fn run(options: Options) {
+  guests = read_guests(options)
   if options.out is some(out) { refuse_to_lose_data(out.path()) }
 
   // A file always gives the same picture, but each invented party is a new one.
   seed = options.seed else if options.file is none { Random.below(1_000_000) } else { 0 }
-  party = if options.file is some(file) { read_party(file) } else { invent_party(seed) }
+  party = if options.file is some(file) { read_party(file, guests) } else { invent_party(seed) }
   repayments = settle.repayments(party)
   svg = picture.draw(party, repayments, options.title, seed)
   io.save_or_print(options.out?.path(), add => add(svg)) catch e {

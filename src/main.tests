@@ -182,3 +182,28 @@ fn pence_repaid_to(name: Str, repayments: Str) -> Int {
     sign * (money.parse(amount) else panic("a repayment ends with its amount")).0
   })
 }
+
+test "a guest list is tidied like a cell, and gives the spelling and the order" with scenarios {
+  list = each("Dev; Bob; Ann", " Dev ,Bob|\nAnn\u{202e};")
+  with_tool(() => {
+    expect run_command("- --guests '{list}' -o trip.svg", input: header + "Villa,£100,ann,everyone")
+      == CommandResult { stderr: "Dev pays Ann £33.34\nBob pays Ann £33.33\n" }
+  })
+}
+
+test "a bad guest list, or one with no file, is a wrong option" with scenarios {
+  (arguments, message) = each(
+    ("picnic.csv --guests ''", ": the list has no names"),
+    ("picnic.csv --guests ' ; '", ": the list has no names"),
+    ("picnic.csv --guests 'Ann; Bob; ann'", ": 'ann' is on the list twice"),
+    ("picnic.csv --guests 'Ann; Everyone'", ": 'Everyone' isn't plainly one person"),
+    ("picnic.csv --guests 'all'", ": 'all' isn't plainly one person"),
+    ("picnic.csv --guests 'Ann; Bob & Cy'", ": 'Bob & Cy' isn't plainly one person"),
+    ("picnic.csv --guests 'Ann; 7'", ": '7' is an amount, and can't be a name"),
+    ("--guests 'Ann; Bob'", " needs a file of expenses"),
+  )
+  with_tool(() => {
+    expect run_command(arguments)
+      == CommandResult { exit_code: 2, stderr: "underground: --guests{message}\n" }
+  })
+}

@@ -321,3 +321,10 @@ test "a crowd is well drawn, with more payers than there are chalks in the box" 
     sharers: u8(1 << (at % 8)),
   })))
 }
+
+test "a guest whom the file never names has a tree" {
+  guests = expenses.read_guest_list("Dev; Bob; Ann")
+  party = expenses.read("what,amount,paid by,shared by\nTea,4,ann,{each("bob", "")}", guests)
+  expect party.names == ["Dev", "Bob", "Ann"]
+  expect_well_drawn(party)
+}

@@ -22,12 +22,13 @@ spec fn Entry.is_for(self, row: Row, names: [Text], currency: Currency) -> Bool 
     and has_all_in(names, row.sharers)
 }
 
-spec fn Tally.is_of(self, rows: [Row]) -> Bool {
+spec fn Tally.is_of(self, rows: [Row], listed: Guests) -> Bool {
   opaque
   @entries.size == rows.size
     and (every at, row in rows { @entries[at].is_for(row, @guests.names, @currency) })
+    and @guests.grew_from(listed)
     and every name in @guests.names {
-      any row in rows { row.mentions(name) }
+      listed.names.has(name) or any row in rows { row.mentions(name) }
     }
 }
 
@@ -36,7 +37,7 @@ spec fn Tally.follows(self, before: Tally, row: Row) -> Bool {
   @entries.size == before.entries.size + 1
     and before.entries.is_prefix_of(@entries)
     and @entries[before.entries.size].is_for(row, @guests.names, @currency)
-    and before.guests.names.is_prefix_of(@guests.names)
+    and @guests.grew_from(before.guests)
     and (every at in before.guests.names.size..@guests.names.size {
       row.mentions(@guests.names[at])
     })
@@ -75,12 +76,12 @@ spec fn CurrencyColumn.allows(self, cells: [Text]) -> Bool {
 
 spec fn cells_of(records: [Record]) -> [List<Text>] { records.map(record => record.cells) }
 
-proof fn adding_keeps_step(before: Tally, after: Tally, rows: [Row], row: Row) {
-  require before.is_of(rows), after.follows(before, row)
-  claim after.is_of(rows + [row])
+proof fn adding_keeps_step(before: Tally, after: Tally, rows: [Row], row: Row, listed: Guests) {
+  require before.is_of(rows, listed), after.follows(before, row)
+  claim after.is_of(rows + [row], listed)
 }
 
-proof fn splitting_keeps_step(tally: Tally, party: Party, rows: [Row]) {
-  require tally.is_of(rows), tally.is_split_as(party)
-  claim is_party_for(party, rows)
+proof fn splitting_keeps_step(tally: Tally, party: Party, rows: [Row], listed: Guests) {
+  require tally.is_of(rows, listed), tally.is_split_as(party)
+  claim is_party_for(party, rows, listed)
 }

@@ -1,4 +1,4 @@
-// Finds the names in a cell.
+// Finds the names in a cell, or in a guest list.
 part of expenses
 
 fn is_line_break(char: Char) -> Bool { char is '\n'..='\r' | '\u{85}' | '\u{2028}' | '\u{2029}' }
@@ -64,4 +64,31 @@ fn check_names(cell: Str, line: Int) {
   for name in names_in(cell) {
     if objection_to(name) is some(message) { fail Problem { line, message } }
   }
+}
+
+pub data BadGuestList { message: Text }
+
+// Reads a list such as "Ann; Bob; Chloé".
+pub fn read_guest_list(text: Str) -> Guests {
+  // The guests are those on the list, in its order and as it spells them.
+  claim if succeeds { result.is_closed and result.names == names_in(text) }
+
+  names = names_in(text)
+  if names.is_empty() { fail BadGuestList { message: "the list has no names" } }
+  var guests = Guests.new()
+  for at, name in names {
+    invariant guests.names == names[..at] and not guests.is_closed
+
+    if is_phrase(name) {
+      fail BadGuestList { message: "'{name}' isn't plainly one person" }
+    }
+
+    if objection_to(name) is some(message) { fail BadGuestList { message } }
+    if guests.named(name) != at {
+      fail BadGuestList { message: "'{name}' is on the list twice" }
+    }
+  }
+
+  guests.close()
+  guests
 }

@@ -1,12 +1,13 @@
 // What it means for a party to be the one in a file. `read` is proved to return such a party.
 part of expenses
 
-// There's one bill for each row, in order.
-spec fn is_party_for(party: Party, rows: [Row]) -> Bool {
+// There's one bill for each row, in order. With a guest list, the people are exactly those on it.
+spec fn is_party_for(party: Party, rows: [Row], listed: Guests) -> Bool {
   opaque
   party.bills.size == rows.size
     and (every at, row in rows { row.became(party.bills[at], party) })
-    and are_those_named(party.names, rows)
+    and are_those_named(party.names, rows, listed.names)
+    and (not listed.is_closed or party.names == listed.names)
 }
 
 // Each sharer has exactly one share, and nobody else has any.
@@ -48,14 +49,14 @@ spec fn Row.is_for_everyone(self) -> Bool {
   names_in(@sharers).is_empty() or any name in names_in(@sharers) { means_everyone(name) }
 }
 
-// "Everyone" is everyone who's named anywhere in the file, once each, and nobody else.
-spec fn are_those_named(names: [Text], rows: [Row]) -> Bool {
+// "Everyone" is everyone who's named in the file or on the guest list, once each, and nobody else.
+spec fn are_those_named(names: [Text], rows: [Row], listed: [Text]) -> Bool {
   are_different(names)
     and (every row in rows {
       has_all_in(names, row.payer) and has_all_in(names, row.sharers)
     })
     and every name in names {
-      any row in rows { row.mentions(name) }
+      listed.has(name) or any row in rows { row.mentions(name) }
     }
 }
 
