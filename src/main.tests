@@ -104,6 +104,13 @@ test "a name can't hide the repayments in a terminal" with scenarios {
   })
 }
 
+test "Rene and René each keep their own money" with scenarios {
+  with_tool(() => {
+    expect run_command("- -o trip.svg", input: header + "Dinner,£30,René,René; Rene; Bob\n")
+      == CommandResult { stderr: "Rene pays René £10.00\nBob pays René £10.00\n" }
+  })
+}
+
 test "with a guest list, a typo doesn't become a guest" with scenarios {
   with_tool(() => {
     sheet = header + "Villa,£900,Ann,everyone\nTea,£12,Chloé,Chloe; Bob\n"
