@@ -19,6 +19,7 @@ None.
 10. A file whose `currency` column names two currencies is never settled.
 11. With a guest list, the people who are drawn, and who share a bill for everyone, are exactly those
     on it, and nobody else pays or is paid.
+12. Names that differ by a letter or an accent, such as Rene and René, are different people.
 
 ## Other rules that a user would notice
 - Odd pennies go to the sharers who have had the fewest so far, and then in the order they're listed.

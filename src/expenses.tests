@@ -261,6 +261,33 @@ test "names that look different are different people" {
   expect names_read("Zoë Ng", other) == ["Zoë Ng", other]
 }
 
+// Every letter and accent that can be seen, in any script. U+02BC is filed as a letter, but it's
+// an apostrophe.
+fn letters_and_accents() -> List<Char> {
+  var chars = List<Char>()
+  for code in 0..=0x10_ffff {
+    char = Char.of(u32(code)) else continue
+    if unicode.is_default_ignorable(char) or char == '\u{2bc}' { continue }
+    if unicode.is_letter(char) or unicode.category(char).label.starts_with("M") { chars.push(char) }
+  }
+
+  chars
+}
+
+test "a letter or an accent makes a different person, and only its case or encoding doesn't" {
+  set_time_limit(120s)
+
+  // These are what would be left if an accent were dropped, or spelled out as in "Mueller".
+  unaccented: List<Text> = ["Re", "Reae", "Reoe", "Reue"]
+  names = unaccented + letters_and_accents().map(char => "Re{char}")
+  party = read(header + names.map(name => "Tea,1,{name},{name}\n").join(""))
+  var first_spellings = Map<Text, Text>()
+  for at, name in names {
+    caseless = unicode.nfd(unicode.fold_full(unicode.nfd(name)))
+    expect party.names[party.bills[at].payer] == first_spellings.get_or_insert(caseless, name)
+  }
+}
+
 test "no name can steer a terminal or turn text around" (text: Text) {
   steering = each("", "\u{0}", "\u{8}", "\u{1b}[8m", "\u{7f}", "\u{9b}", "\u{202e}", "\u{2067}")
   cell = "\"A{steering}{text.replace("\"", "")}\""

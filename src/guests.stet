@@ -4,6 +4,9 @@ import ./party { Person }
 
 // Phones and word processors choose these shapes without asking.
 fn plain_shape(char: Char) -> Char {
+  // No letter is turned into another, which would merge two friends' money.
+  claim result == char or result is '\'' | '-'
+
   match char {
     '’' | '‘' | '\u{2bc}' | '´' | '`' => '\''
     '\u{2010}' | '\u{2011}' | '–' => '-'
