@@ -104,6 +104,29 @@ test "a name can't hide the repayments in a terminal" with scenarios {
   })
 }
 
+const currency_header = "what,amount,currency,paid by,shared by\n"
+
+test "a currency column may have blanks, and doesn't change the sign" with scenarios {
+  rows = "Taxi,30,GBP,Ann,everyone\nTea,4,,Bob,everyone\nCake,6, gbp ,Bob,everyone\n"
+  with_tool(() => {
+    expect run_command("- -o trip.svg", input: currency_header + rows)
+      == CommandResult { stderr: "Bob pays Ann 10.00\n" }
+  })
+}
+
+test "a second currency, an amount for a name, or a stranger leaves no picture" with scenarios {
+  (options, sheet) = each(
+    ("", currency_header + "Taxi,30,GBP,Ann,everyone\nRamen,3000,JPY,Bob,everyone\n"),
+    ("", header + "Cake,£12,Bob,everyone\nVilla,£1,250.00,Ann\n"),
+    ("--guests 'Ann; Bob'", picnic),
+  )
+  with_tool(() => {
+    outcome = run_command("- -o trip.svg {options}", input: sheet)
+    expect outcome.exit_code == 1 and outcome.stderr.starts_with("underground: line 3: ")
+    expect outcome.stdout == "" and scenarios.read_file("trip.svg") is none
+  })
+}
+
 test "Rene and René each keep their own money" with scenarios {
   with_tool(() => {
     expect run_command("- -o trip.svg", input: header + "Dinner,£30,René,René; Rene; Bob\n")

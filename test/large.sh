@@ -4,6 +4,7 @@ set -eu
 
 check() {
   people=$1 bills=$2
+  shift 2
 
   # Each bill divides exactly, so that the balances can be worked out here.
   awk -v people="$people" -v bills="$bills" 'BEGIN {
@@ -20,7 +21,7 @@ check() {
     for (person in balance) print "P" person, balance[person] > "balances"
   }' > party.csv
 
-  timeout 50 "$PROGRAM" party.csv -o party.svg 2> repayments
+  timeout 50 "$PROGRAM" party.csv -o party.svg "$@" 2> repayments
   test "$(tail -n 1 party.svg)" = '</svg>'
   test "$(grep -c ' paid [0-9,.]*</title>' party.svg)" = "$bills"
   awk 'NF == 2 { balance[$1] = $2 }
@@ -31,3 +32,7 @@ check() {
 
 check 10 400
 check 120 6
+
+# The file never names the last ten guests, who must neither pay nor be paid.
+check 120 6 --guests "$(seq -f 'P%g' 0 129)"
+grep -q '130 friends' party.svg
