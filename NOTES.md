@@ -30,6 +30,7 @@ None.
 - A name is refused if it has `&`, `+` or `/`, starts with `-`, or is all punctuation. So is one with
   any of these words: and, plus, with, apart, but, except, excl, excluding, minus, not, without, both,
   nobody, none, or a word for everyone.
+- If `--guests` is given twice, only the last list counts.
 - Headings match whatever their case, with `_` for a space. `item`, `description` or `bill` can stand
   for `what`; `cost` or `price` for `amount`; `payer` or `who paid` for `paid by`; and `sharers`,
   `who shared` or `split between` for `shared by`.
