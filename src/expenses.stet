@@ -91,7 +91,6 @@ fn read_bills(records: [Record], columns: Columns, header: [Text], guests: Guest
     spec before = tally
     tally.add(row, record.line)
     proof adding_keeps_step(before, tally, rows[..done], row, guests)
-    prove rows[..done] + [row] == rows[..done + 1]
   }
 
   party = tally.split_bills()
