@@ -5,24 +5,41 @@ None.
 
 ## Rules that must always hold
 1. Making the repayments squares everybody, to the penny.
-2. Whatever enters a truffle leaves it: a bill's shares add up to the bill, and nobody's share is
-   more than a penny above anyone else's.
+2. Whatever enters a truffle leaves it: however a bill is split, its shares add up to the bill. No
+   share is more than a penny above another with equal portions.
 3. Thickness means money, on one scale for every thread and cord.
 4. Any thread can be followed by eye, from the right tree to the right truffle, in its payer's colour.
    Arrows point the way that the money goes.
 5. No thread or cord crosses a label, the title or the key.
 6. Someone who spent more never wears a smaller crown.
 7. A file that can't be understood is refused, with its line. No bill is skipped or guessed at.
-8. Each row is one bill, with that row's amount, payer and sharers, and `everyone` leaves nobody out.
+8. Each row is one bill, with that row's amount, payer, sharers and marks, and `everyone` leaves out
+   nobody but those marked `x0`.
 9. The picture never replaces the expenses. `-o` only replaces a file that's empty, or that starts
    with `<svg` or `<?xml`.
 10. A file whose `currency` column names two currencies is never settled.
 11. With a guest list, the people who are drawn, and who share a bill for everyone, are exactly those
-    on it, and nobody else pays or is paid.
+    on it, apart from a row's `x0`. Nobody else pays or is paid.
 12. Names that differ by a letter or an accent, such as Rene and René, are different people.
+13. Whoever has an exact amount is charged exactly that. Every other share is less than a penny from
+    its true proportion of the rest, and someone with `x0` is charged nothing.
+14. With no marks in the file or the guest list, a file that's accepted gives the same picture and
+    repayments as it did before there were marks. So does an invented party.
 
 ## Other rules that a user would notice
-- Odd pennies go to the sharers who have had the fewest so far, and then in the order they're listed.
+- Odd pennies go to the sharers who lost the largest fraction, then to those who have had the fewest so
+  far, and then in the order they're listed. Beside `everyone`, that's the order of the whole party.
+- An `x` starts a word if a space or nothing is before it, so `Bobx2` and `Bob (x2)` are names. A number
+  follows it if a numeral of any script does, after any signs or points, so `Bob x½` is a bad number.
+  `×`, `*` and `=` are marks wherever they are, so `Bob*` is refused. Invisible characters change no mark.
+- Portions have no mark for thousands, so `x1,000` is refused. Their comma doesn't count toward the
+  file's one use of commas.
+- The sign on an exact amount can be the one that gives the file its currency.
+- `Bob = 0`, or a share that comes to nothing, still has a thread, and counts toward `split unevenly`.
+  Someone with `x0` doesn't.
+- A bill that nobody shares is refused even if it's 0.
+- Without a guest list, only the whole file says who `everyone` is. So if such a bill has nobody to share
+  it or to take the rest, a mistake on a later line is reported first.
 - Names match whatever their case, extra spaces, invisible characters, or shape of apostrophe or
   hyphen, and are shown as first written, less any control characters or direction marks.
 - `everybody` and `all` mean `everyone`.
