@@ -1,10 +1,9 @@
 // Who was there, what they bought, and where that leaves each of them.
+import ./division { Share, Sharer, are_fair, divide, misfit, one_portion }
 import ./money { Currency, Pence }
 
 // A position in a party's list of names.
 pub type Person = Size
-
-pub data Share { person: Person, amount: Pence }
 
 pub type Bill {
   pub readonly what: Text,
@@ -14,10 +13,19 @@ pub type Bill {
 }
   // Whatever enters a truffle leaves it.
   claim @shares.sum(share => share.amount) == @amount
-  // Nobody's share is more than a penny above anyone else's.
+  // Each share is what its stake calls for.
+  claim are_fair(@shares, @amount)
+  // No share is more than a penny above another with the same stake.
   claim every a in @shares {
-    every b in @shares { a.amount <= b.amount + 1 }
+    every b in @shares { a.stake != b.stake or a.amount <= b.amount + 1 }
   }
+
+pub fn Bill.divide(what: Str, amount: Pence, payer: Person, sharers: [Sharer]) -> Bill {
+  require misfit(amount, sharers) is none
+  claim result.what == what and result.amount == amount and result.payer == payer
+
+  Bill { what, amount, payer, shares: divide(amount, sharers) }
+}
 
 // Splits a bill evenly. Any odd pennies go to those who come first in `sharers`.
 pub fn Bill.split(what: Str, amount: Pence, payer: Person, sharers: [Person]) -> Bill {
@@ -27,16 +35,10 @@ pub fn Bill.split(what: Str, amount: Pence, payer: Person, sharers: [Person]) ->
   claim every at, share in result.shares { share.person == sharers[at] }
   claim every person: Person { result.helpings(person) == sharers.count_of(person) }
 
-  even = amount / sharers.size
-  odd_pennies = amount % sharers.size
-  var shares = List<Share>()
-  for at, person in sharers {
-    invariant shares.sum(share => share.amount) == at * even + min(at, odd_pennies)
-
-    shares.push(Share { person, amount: if at < odd_pennies { even + 1 } else { even } })
-  }
-
-  Bill { what, amount, payer, shares }
+  Bill.divide(what, amount, payer, sharers.map(person => Sharer {
+    person,
+    stake: :portions(one_portion),
+  }))
 }
 
 // How many of a bill's shares are this person's.
