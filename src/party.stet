@@ -41,6 +41,12 @@ pub fn Bill.split(what: Str, amount: Pence, payer: Person, sharers: [Person]) ->
   }))
 }
 
+// Whether any two shares differ by more than an odd penny.
+pub fn Bill.is_uneven(self) -> Bool {
+  smallest = @shares.map(share => share.amount).min() else return false
+  @shares.any(share => share.amount - smallest > 1)
+}
+
 // How many of a bill's shares are this person's.
 pub spec fn Bill.helpings(self, person: Int) -> Int {
   @shares.count(share => share.person == person)

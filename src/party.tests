@@ -12,3 +12,15 @@ test "a balance is what someone paid, less what they had" {
   expect party.total() == 3500
   expect [party.paid(0), party.paid(1), party.paid(2)] == [3000, 500, 0]
 }
+
+fn is_uneven(amount: Pence, stakes: [division.Stake]) -> Bool {
+  sharers = List.filled_by(stakes.size, person => Sharer { person, stake: stakes[person] })
+  Bill.divide("Dinner", amount, 0, sharers).is_uneven()
+}
+
+test "a bill is uneven by its shares, whatever the stakes were" {
+  expect is_uneven(100, [:exact(51), :portions(100)])
+  expect is_uneven(100, [:exact(100), :portions(100)])
+  expect not is_uneven(101, [:exact(51), :portions(100)])
+  expect not is_uneven(100, [:portions(0), :portions(200), :portions(200)])
+}

@@ -74,7 +74,8 @@ fn expect_true_flows(party: Party, repayments: [Repayment], seen: Forest) {
   var truffles = List<List<Text>>(), cords = List<Text>()
   for bill in party.bills {
     (payer, amount) = (party.names[bill.payer], party.currency.format(bill.amount))
-    truffle = "{bill.what} {amount}"
+    is_uneven = bill.shares.any(a => bill.shares.any(b => a.amount - b.amount > 1))
+    truffle = "{bill.what} {amount}{if is_uneven { " split unevenly" } else { "" }}"
     var threads: List<Text> = [
       flow_text(payer, truffle, F64(bill.amount), "{bill.what}: {payer} paid {amount}"),
     ]

@@ -1,6 +1,6 @@
 // Lays out bills as truffles, with the threads that feed them and that they feed.
 import ./geometry { Point, chain, curve, heading, point, sample, steps_in, straight }
-import ./lettering { Label, PlacedLabel, wrap }
+import ./lettering { Label, Line, PlacedLabel, wrap }
 import ./money { Currency, Pence }
 import ./party { Bill, Person }
 import ./scale { Scale }
@@ -63,8 +63,7 @@ pub fn Plan.new(
 
     feed_width = scale.pixels(bill.amount)
     track = bundles.add(column_of[bill.payer], gap, feed_width, room: feed_width)
-    label =
-      Label.new(wrap(bill.what, 31.0, 156.0) + wrap(currency.format(bill.amount), 31.0, 300.0))
+    label = label_for(bill, currency)
     seats.push(Seat {
       what: bill.what,
       label,
@@ -78,6 +77,14 @@ pub fn Plan.new(
   }
 
   Plan { bundles, seats: seats.reversed() }
+}
+
+fn label_for(bill: Bill, currency: Currency) -> Label {
+  var lines = wrap(bill.what, 31.0, 156.0) + wrap(currency.format(bill.amount), 31.0, 300.0)
+
+  // Thin threads look alike, so they can't be relied on to show this.
+  if bill.is_uneven() { lines.push(Line { text: "split unevenly", size: 24.0 }) }
+  Label.new(lines)
 }
 
 // Picks the side of the payer that the sharers are on. If they're on both, it avoids lying right
