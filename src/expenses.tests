@@ -440,3 +440,16 @@ test "a name may have a number in it" (number: u16) {
   name = each("Tom {number}", "{number} Cent", "R{number}")
   expect names_read(name, name) == [name]
 }
+
+test "a share that's written some other way doesn't become a person" {
+  name = each("Bob 60%", "Bob: 4", "Bob £4", "$4 Bob", "Bob 4€", "60%")
+  expect problem(header + each("Hotel,£90,Ann,Ann; {name}", "Hotel,£90,{name},Ann"))
+    == "2: '{name}' can't be a name; write portions as in 'Bob x2', or an exact amount as in 'Bob = £40'"
+  expect read_guest_list("Ann; {name}") fails BadGuestList { .. }
+}
+
+test "a phrase that leaves someone out suggests x0" {
+  phrase = each("everyone except Cy", "all but Cy", "not Cy", "-Cy")
+  expect problem(header + "Wine,30,Ann,{phrase}")
+    == "2: '{phrase}' isn't plainly one person; leave someone out as in 'everyone; Cy x0'"
+}

@@ -22,22 +22,31 @@ fn names_in(cell: Str) -> List<Text> {
 
 fn means_everyone(name: Str) -> Bool { name_key(name) is "everyone" | "everybody" | "all" }
 
-// Words that join people, leave them out or stand in for them.
-const phrase_words: List<Text> = [
-  "and", "plus", "with", "apart", "but", "except", "excl", "excluding", "minus", "not", "without",
-  "both", "nobody", "none",
+// Words that join people or stand in for them.
+const phrase_words: List<Text> = ["and", "plus", "with", "both", "nobody", "none"]
+
+const leaving_out_words: List<Text> = [
+  "apart", "but", "except", "excl", "excluding", "minus", "not", "without",
 ]
 
 const joining_marks = ascii_set("&+/")
 
 fn is_punctuation(char: Char) -> Bool { unicode.category(char).label.starts_with("P") }
 
-// Whether this is something such as "Ann & Bob", "all but Cy", "-Cy" or "?", and not one name.
+fn bare_words(name: Str) -> List<Text> {
+  unicode.words(name_key(name)).map(word => unicode.trim_where(word, char => is_punctuation(char)))
+}
+
+// Whether this is something such as "all but Cy" or "-Cy".
+fn leaves_someone_out(name: Str) -> Bool {
+  name.starts_with("-") or bare_words(name).any(word => leaving_out_words.has(word))
+}
+
+// Whether this is something such as "Ann & Bob", "all but Cy" or "?", and not one name.
 fn is_phrase(name: Str) -> Bool {
-  words = unicode.words(name_key(name))
-    .map(word => unicode.trim_where(word, char => is_punctuation(char)))
+  words = bare_words(name)
   name.find_in(joining_marks) is not none
-    or name.starts_with("-")
+    or leaves_someone_out(name)
     or words.all(word => word.is_empty())
     or words.any(word => means_everyone(word) or phrase_words.has(word))
 }
@@ -48,6 +57,14 @@ fn objection_to(name: Str) -> Text? {
 
   // An amount lands among the names if it has a comma and no quotes.
   if money.parse(name_key(name)) is not none { return "'{name}' is an amount, and can't be a name" }
+
+  if name.chars.any(char => char is '%' | ':' | '£' | '$' | '€') {
+    return "'{name}' can't be a name; write portions as in 'Bob x2', or an exact amount as in 'Bob = £40'"
+  }
+
+  if leaves_someone_out(name) {
+    return "'{name}' isn't plainly one person; leave someone out as in 'everyone; Cy x0'"
+  }
 
   // Taken for a person, a phrase would get a share of every bill for everyone. Nor can it be split,
   // since "Ann & Bob" may be two people, or a couple with one share.
