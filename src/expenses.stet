@@ -4,14 +4,25 @@ part expenses/rules, expenses/lemmas
 
 import csv
 import unicode
+import ./division { Misfit, Sharer, Stake, misfit, one_portion }
 import ./guests { Guests, are_different, is_same_name, name_key }
+import ./marks { Mark, cut_mark, visible }
 import ./money { Comma, Currency, Pence }
 import ./party { Bill, Party, Person }
 
 pub data Problem { line: Int, message: Text }
 
 // A bill as it's written. It can't be split until the whole file has said who "everyone" is.
-data Entry { what: Text, amount: Pence, payer: Person, sharers: Sharers }
+// of those who have a mark
+data Entry {
+  line: Int,
+  what: Text,
+  amount: Pence,
+  payer: Person,
+  sharers: Sharers,
+  stakes: Map<Person, Stake>,
+}
+
 type Sharers = everyone | only(List<Person>)
 
 // What the rows have said so far.
@@ -123,7 +134,28 @@ fn Tally.add(edit self, row: Row, line: Int) {
   check_names(row.sharers, line)
   payer = read_payer(edit @guests, row, line)
   sharers = read_sharers(edit @guests, row, line)
-  @entries.push(Entry { what, amount, payer, sharers })
+  stakes = @read_stakes(row)
+  entry = Entry { line, what, amount, payer, sharers, stakes }
+
+  // Until everyone is known, someone who's named later may yet share the bill.
+  if misfit(amount, entry.sharers_among(@guests)) is some(reason)
+      and (sharers is :only(_) or @guests.is_closed) {
+    fail entry.refusal(reason)
+  }
+
+  @entries.push(entry)
+}
+
+// The row's names and marks have been checked, and its sharers are among the guests.
+fn Tally.read_stakes(self, row: Row) -> Map<Person, Stake> {
+  var stakes = Map<Person, Stake>()
+  for listing in listings_in(row.sharers) {
+    mark = listing.mark else continue
+    person = @guests.find(listing.name) else panic("the sharers have been read")
+    stakes[person] = mark.stake() else panic("the marks have been checked")
+  }
+
+  stakes
 }
 
 fn Tally.read_amount(edit self, cell: Str, line: Int) -> Pence {
@@ -161,6 +193,10 @@ fn read_payer(edit guests: Guests, row: Row, line: Int) -> Person {
   names = names_in(row.payer)
   if names.size != 1 or means_everyone(names[0]) {
     fail Problem { line, message: "a bill needs exactly one payer" }
+  }
+
+  if listings_in(row.payer)[0].mark is not none {
+    fail Problem { line, message: "a payer can't have a mark; put it among the sharers" }
   }
 
   guests.named(names[0]) else fail stranger(names[0], line)
@@ -204,29 +240,40 @@ fn read_sharers(edit guests: Guests, row: Row, line: Int) -> Sharers {
   }
 }
 
-// Odd pennies go to the sharers who have had the fewest so far, so that they don't pile up on one.
-fn Entry.split(self, edit odd_pennies: [Int]) -> Bill {
-  claim @is_split_as(result, odd_pennies.size)
-
-  sharers = match @sharers {
-    :everyone => List.filled_by(odd_pennies.size, person => Person(person))
+fn Entry.sharers_among(self, guests: Guests) -> List<Sharer> {
+  people = match @sharers {
+    :everyone => List.filled_by(guests.names.size, person => Person(person))
     :only(people) => people
   }
 
-  bill = Bill.split(@what, @amount, @payer, sharers.sorted_by(person => odd_pennies[person]))
+  people.map(person => Sharer { person, stake: @stakes.get(person) else :portions(one_portion) })
+}
+
+fn Entry.refusal(self, _reason: Misfit) -> Problem {
+  Problem { line: @line, message: "nobody shares this bill" }
+}
+
+// In a tie, odd pennies go to those who have had the fewest so far, so that they don't pile up on
+// one.
+fn Entry.split(self, guests: Guests, edit odd_pennies: [Int]) -> Bill {
+  claim if succeeds { @is_split_as(result, guests.names.size) }
+
+  sharers = @sharers_among(guests).sorted_by(each => odd_pennies[each.person])
+  if misfit(@amount, sharers) is some(reason) { fail @refusal(reason) }
+  bill = Bill.divide(@what, @amount, @payer, sharers)
   for share in bill.shares {
-    odd_pennies[share.person] += share.amount - @amount / sharers.size
+    if share.has_odd_penny { odd_pennies[share.person] += 1 }
   }
 
   bill
 }
 
 fn Tally.split_bills(self) -> Party {
-  claim @is_split_as(result)
+  claim if succeeds { @is_split_as(result) }
 
   var party = Party.new(@guests.names, @currency), odd_pennies = List.filled(@guests.names.size, 0)
 
   // allow(slow-guard): it checks each share once.
-  for entry in @entries { party.add(entry.split(edit odd_pennies)) }
+  for entry in @entries { party.add(entry.split(@guests, edit odd_pennies)) }
   party
 }

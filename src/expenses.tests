@@ -453,3 +453,61 @@ test "a phrase that leaves someone out suggests x0" {
   expect problem(header + "Wine,30,Ann,{phrase}")
     == "2: '{phrase}' isn't plainly one person; leave someone out as in 'everyone; Cy x0'"
 }
+
+// What each sharer of the last bill is charged.
+fn charges(rows: Str, guests: Guests = Guests.new()) -> List<Text> {
+  party = read(header + rows, guests)
+  shares(party, party.bills.size - 1).sorted()
+}
+
+expect charges("Villa,£1700,Ann,Ann x7; Bob ×7; Cy X 3") == ["Ann 70000", "Bob 70000", "Cy 30000"]
+
+test "beside everyone, a mark changes only that person's share" {
+  party = read(header + "Wine,35,Ann,Cy x0; everyone; Bob x1.5\nTea,3,Dev,")
+  expect party.names == ["Ann", "Cy", "Bob", "Dev"]
+  expect shares(party, 0) == ["Ann 1000", "Bob 1500", "Dev 1000"]
+  expect shares(party, 1) == ["Ann 75", "Cy 75", "Bob 75", "Dev 75"]
+}
+
+test "a penny for the largest fraction counts as an odd penny for later bills" {
+  cake = "Cake,£1.00,Dev,Cy x4; Bob x2; Ann\n"
+  expect charges(cake) == ["Ann 14", "Bob 29", "Cy 57"]
+  expect charges(cake + "Sweet,£0.01,Dev,Bob; Ann") == ["Ann 1", "Bob 0"]
+  expect charges(cake + cake) == charges(cake)
+}
+
+test "a comma only belongs to a number between two digits of a mark" {
+  expect charges("Tea,3,Ann,\"Ann x0,5,Bob x1,50 ,Cy\"") == ["Ann 50", "Bob 150", "Cy 100"]
+  cell = each("Ann x1, 50 Cent,Tom 2", "Ann x1 ,50 Cent,Tom 2", "Ann x1;Tom 2,50 Cent")
+  expect charges("Tea,3,Ann,\"{cell}\"") == ["50 Cent 100", "Ann 100", "Tom 2 100"]
+  expect names_read("Ann", "Malcolm X,50 Cent") == ["Ann", "Malcolm X", "50 Cent"]
+}
+
+test "an invisible character changes no mark" {
+  cell = "Max 2 x 0,5,Bob*2"
+  at = each(0..=cell.size)
+  party = read(header + "Tea,5,Max 2,\"{cell[..at]}{each(invisible.char_list())}{cell[at..]}\"")
+  expect party.balances() == [400, -400]
+}
+
+test "a mark that's wrong or out of place is refused, at its line" {
+  (cells, message) = each(
+    ("Ann,Bob x-1", "'Bob' can't have '-1' portions; write 0 to 10000, with up to two decimals"),
+    ("Ann,Bob*", "'Bob' can't have '' portions; write 0 to 10000, with up to two decimals"),
+    ("Ann,Bob x2 x3", "'Bob' has two marks"),
+    ("Ann,Bob; x2", "a mark needs a name before it, as in 'Bob x2'"),
+    ("Ann,All x1", "'All' can't have a mark; write 'everyone; Bob x2'"),
+    ("Ann x1,Bob", "a payer can't have a mark; put it among the sharers"),
+    ("Ann,Bob x0; bob", "'bob' shares this bill twice"),
+    ("Ann,everyone; Bob x2; bob x2", "'bob' shares this bill twice"),
+    ("Ann,7 x2", "'7' is an amount, and can't be a name"),
+    ("Ann,Bob x0", "nobody shares this bill"),
+    ("Ann,everyone; Ann x0", "nobody shares this bill"),
+  )
+  expect problem(header + "Tea,1,Ann,\nWine,{each(0, 9)},{cells}\nTea,1,Ann,") == "3: {message}"
+}
+
+test "someone who's only named later can be the one who shares a bill" {
+  party = read(header + "Wine,9,Ann,everyone; Ann x0\nTea,1,Bob,Bob")
+  expect shares(party, 0) == ["Bob 900"]
+}

@@ -51,6 +51,8 @@ pub fn Guests.new() -> Guests {
 // From now on, nobody can be added.
 pub fn Guests.close(edit self) { @is_closed = true }
 
+pub fn Guests.find(self, name: Str) -> Person? { @by_key.get(name_key(name)) }
+
 // Finds a person. Someone new is added, unless the list is closed.
 pub fn Guests.named(edit self, name: Str) -> Person? {
   claim if result is some(person) {

@@ -13,12 +13,37 @@ fn printable(name: Str) -> Text {
   unicode.split_where(name, char => char.is_unsafe_to_print() and not char.is_space()).join("")
 }
 
-fn names_in(cell: Str) -> List<Text> {
-  unicode
-    .split_where(cell, char => separates_names(char))
-    .map(name => tidy(printable(name)))
-    .filter(name => not name_key(name).is_empty())
+// One item of a list such as "Ann; Bob x2". Its name is only empty if it has a mark.
+data Listing { name: Text, mark: Mark? }
+
+fn listings_in(cell: Str) -> List<Listing> {
+  var listings = List<Listing>()
+  for run in unicode.split_where(cell, char => char != ',' and separates_names(char)) {
+    var is_after_digit = false
+    for piece in printable(run).split(',') {
+      seen = visible(piece)
+
+      // After a mark, a comma between two digits belongs to the number.
+      if is_after_digit
+          and is_digit(seen.bytes.first())
+          and edit listings.last() is some(last)
+          and edit last.mark is some(mark) {
+        mark.number.add(",{unicode.trim(seen)}")
+      } else {
+        (name, mark) = cut_mark(piece)
+        listings.push(Listing { name: tidy(name), mark })
+      }
+
+      is_after_digit = is_digit(seen.bytes.last())
+    }
+  }
+
+  listings.filter(each => each.mark is not none or not name_key(each.name).is_empty())
 }
+
+fn is_digit(byte: u8?) -> Bool { byte is some('0'..='9') }
+
+fn names_in(cell: Str) -> List<Text> { listings_in(cell).map(each => each.name) }
 
 fn means_everyone(name: Str) -> Bool { name_key(name) is "everyone" | "everybody" | "all" }
 
@@ -75,11 +100,26 @@ fn objection_to(name: Str) -> Text? {
   none
 }
 
+// Says why a listing's mark can't stand, if it has one that can't.
+fn Listing.objection_to_mark(self) -> Text? {
+  mark = try @mark
+  if name_key(@name).is_empty() { return "a mark needs a name before it, as in 'Bob x2'" }
+  if means_everyone(@name) {
+    return "'{@name}' can't have a mark; write 'everyone; Bob x2'"
+  }
+
+  if mark.has_another() { return "'{@name}' has two marks" }
+  if mark.stake() is not none { return none }
+  "'{@name}' can't have '{mark.number}' portions; write 0 to 10000, with up to two decimals"
+}
+
 fn check_names(cell: Str, line: Int) {
   claim if succeeds { has_no_amount(cell) }
 
-  for name in names_in(cell) {
-    if objection_to(name) is some(message) { fail Problem { line, message } }
+  for listing in listings_in(cell) {
+    if (listing.objection_to_mark() else objection_to(listing.name)) is some(message) {
+      fail Problem { line, message }
+    }
   }
 }
 
@@ -92,6 +132,10 @@ pub fn read_guest_list(text: Str) -> Guests {
 
   names = names_in(text)
   if names.is_empty() { fail BadGuestList { message: "the list has no names" } }
+  if listings_in(text).any(each => each.mark is not none) {
+    fail BadGuestList { message: "a guest can't have a mark" }
+  }
+
   var guests = Guests.new()
   for at, name in names {
     invariant guests.names == names[..at] and not guests.is_closed
