@@ -117,6 +117,8 @@ fn malformed(error: csv.ParseError) -> Problem {
   Problem { line: error.line, message: "{error.kind.message()}" }
 }
 
+fn not_an_amount(text: Str) -> Text { "'{text}' isn't an amount such as 12.50" }
+
 fn stranger(name: Str, line: Int) -> Problem {
   Problem { line, message: "'{name}' isn't on the guest list" }
 }
@@ -129,28 +131,34 @@ fn Tally.add(edit self, row: Row, line: Int) {
     fail Problem { line, message: "the bill doesn't say what it was" }
   }
 
-  amount = @read_amount(tidy(row.amount), line)
+  amount = @read_amount(tidy(row.amount), line, :bill)
+
+  // No balance can be larger than the total, so this keeps every later sum from overflowing.
+  @total = @total.checked_add(amount)
+    else fail Problem { line, message: "the bills add up to more than can be counted" }
+
   check_names(row.payer, line)
   check_names(row.sharers, line)
   payer = read_payer(edit @guests, row, line)
   sharers = read_sharers(edit @guests, row, line)
-  stakes = @read_stakes(row)
+  stakes = @read_stakes(row, line)
   entry = Entry { line, what, amount, payer, sharers, stakes }
 
-  // Until everyone is known, someone who's named later may yet share the bill.
+  // Until everyone is known, someone who's named later may yet take the rest.
   if misfit(amount, entry.sharers_among(@guests)) is some(reason)
-      and (sharers is :only(_) or @guests.is_closed) {
-    fail entry.refusal(reason)
+      and (reason is :over(_) or sharers is :only(_) or @guests.is_closed) {
+    fail entry.refusal(reason, @currency)
   }
 
   @entries.push(entry)
 }
 
 // The row's names and marks have been checked, and its sharers are among the guests.
-fn Tally.read_stakes(self, row: Row) -> Map<Person, Stake> {
+fn Tally.read_stakes(edit self, row: Row, line: Int) -> Map<Person, Stake> {
   var stakes = Map<Person, Stake>()
   for listing in listings_in(row.sharers) {
     mark = listing.mark else continue
+    if mark.is_exact { _ = @read_amount(mark.number, line, :share) }
     person = @guests.find(listing.name) else panic("the sharers have been read")
     stakes[person] = mark.stake() else panic("the marks have been checked")
   }
@@ -158,33 +166,34 @@ fn Tally.read_stakes(self, row: Row) -> Map<Person, Stake> {
   stakes
 }
 
-fn Tally.read_amount(edit self, cell: Str, line: Int) -> Pence {
-  (amount, currency) = money.parse(cell)
-    else fail Problem { line, message: "'{cell}' isn't an amount such as 12.50" }
+// What an amount is for, and what a message compares it with.
+table Purpose | precedent: Str {
+  bill        | "an earlier one"
+  share       | "an earlier amount"
+}
 
+// Holds an amount to the file's one currency, and its one use of commas.
+fn Tally.read_amount(edit self, text: Str, line: Int, purpose: Purpose) -> Pence {
+  (amount, currency) = money.parse(text) else fail Problem { line, message: not_an_amount(text) }
   if @currency is :unmarked { @currency = currency }
   if currency is not :unmarked and currency != @currency {
     fail Problem {
       line,
-      message: "this bill is in {currency.sign}, but an earlier one is in {@currency.sign}",
+      message: "this {purpose.name} is in {currency.sign}, but {purpose.precedent} is in {@currency.sign}",
     }
   }
 
   // Beside "2,50", the amount "33,333" is far more likely to be unrounded than to be thousands.
-  if money.comma_in(cell) is some(comma) {
+  if money.comma_in(text) is some(comma) {
     if @comma is some(earlier) and earlier != comma {
       fail Problem {
         line,
-        message: "'{cell}' has a {comma.name} comma, but an earlier amount has a {earlier.name} comma",
+        message: "'{text}' has a {comma.name} comma, but an earlier amount has a {earlier.name} comma",
       }
     }
 
     @comma = comma
   }
-
-  // No balance can be larger than the total, so this keeps every later sum from overflowing.
-  @total = @total.checked_add(amount)
-    else fail Problem { line, message: "the bills add up to more than can be counted" }
 
   amount
 }
@@ -249,17 +258,24 @@ fn Entry.sharers_among(self, guests: Guests) -> List<Sharer> {
   people.map(person => Sharer { person, stake: @stakes.get(person) else :portions(one_portion) })
 }
 
-fn Entry.refusal(self, _reason: Misfit) -> Problem {
-  Problem { line: @line, message: "nobody shares this bill" }
+fn Entry.refusal(self, reason: Misfit, currency: Currency) -> Problem {
+  message: Text = match reason {
+    :nobody => "nobody shares this bill"
+    :over(excess) => "the exact amounts are {currency.format(excess)} more than the bill"
+    :short(rest) =>
+      "the exact amounts are {currency.format(rest)} less than the bill, and nobody takes the rest"
+  }
+
+  Problem { line: @line, message }
 }
 
 // In a tie, odd pennies go to those who have had the fewest so far, so that they don't pile up on
 // one.
-fn Entry.split(self, guests: Guests, edit odd_pennies: [Int]) -> Bill {
+fn Entry.split(self, guests: Guests, currency: Currency, edit odd_pennies: [Int]) -> Bill {
   claim if succeeds { @is_split_as(result, guests.names.size) }
 
   sharers = @sharers_among(guests).sorted_by(each => odd_pennies[each.person])
-  if misfit(@amount, sharers) is some(reason) { fail @refusal(reason) }
+  if misfit(@amount, sharers) is some(reason) { fail @refusal(reason, currency) }
   bill = Bill.divide(@what, @amount, @payer, sharers)
   for share in bill.shares {
     if share.has_odd_penny { odd_pennies[share.person] += 1 }
@@ -274,6 +290,6 @@ fn Tally.split_bills(self) -> Party {
   var party = Party.new(@guests.names, @currency), odd_pennies = List.filled(@guests.names.size, 0)
 
   // allow(slow-guard): it checks each share once.
-  for entry in @entries { party.add(entry.split(@guests, edit odd_pennies)) }
+  for entry in @entries { party.add(entry.split(@guests, @currency, edit odd_pennies)) }
   party
 }

@@ -495,6 +495,14 @@ test "a mark that's wrong or out of place is refused, at its line" {
     ("Ann,Bob x-1", "'Bob' can't have '-1' portions; write 0 to 10000, with up to two decimals"),
     ("Ann,Bob*", "'Bob' can't have '' portions; write 0 to 10000, with up to two decimals"),
     ("Ann,Bob x2 x3", "'Bob' has two marks"),
+    ("Ann,Bob x2 = 1", "'Bob' has two marks"),
+    ("Ann,Bob = 1 *2", "'Bob' has two marks"),
+    ("Ann,Bob = -1", "'-1' isn't an amount such as 12.50"),
+    ("Ann,Bob =", "'' isn't an amount such as 12.50"),
+    ("Ann,Bob; = 1", "a mark needs a name before it, as in 'Bob x2'"),
+    ("Ann,everyone = 1", "'everyone' can't have a mark; write 'everyone; Bob x2'"),
+    ("Ann = 1,Bob", "a payer can't have a mark; put it among the sharers"),
+    ("Ann,Bob = 0; Bob x1", "'Bob' shares this bill twice"),
     ("Ann,Bob; x2", "a mark needs a name before it, as in 'Bob x2'"),
     ("Ann,All x1", "'All' can't have a mark; write 'everyone; Bob x2'"),
     ("Ann x1,Bob", "a payer can't have a mark; put it among the sharers"),
@@ -510,4 +518,61 @@ test "a mark that's wrong or out of place is refused, at its line" {
 test "someone who's only named later can be the one who shares a bill" {
   party = read(header + "Wine,9,Ann,everyone; Ann x0\nTea,1,Bob,Bob")
   expect shares(party, 0) == ["Bob 900"]
+}
+
+expect charges("Dinner,£100,Ann,everyone; Bob = £40; Cy x0; Dev x0.5")
+  == ["Ann 4000", "Bob 4000", "Dev 2000"]
+
+expect charges("Dinner,40,Ann,Ann; Bob=40; Cy = 0") == ["Ann 0", "Bob 4000", "Cy 0"]
+
+test "an exact amount is read like any amount" {
+  amount = each("1250", "£1,250", "£ 1,250.00", "1.250,0\u{a0}€", "1250,00  €")
+  expect charges("Villa,2000,Ann,\"Bob = {amount},Ann\"") == ["Ann 75000", "Bob 125000"]
+}
+
+test "the rule of one currency covers exact amounts" {
+  expect read(header + "Tea,3,Ann,Ann; Bob = £1").currency == :pound
+  expect problem(header + "Tea,£3,Ann,Ann; Bob = €1")
+    == "2: this share is in €, but an earlier amount is in £"
+  expect problem(header + "Tea,3,Ann,Ann = $2; Bob = €1")
+    == "2: this share is in €, but an earlier amount is in $"
+  expect problem(header + "Tea,3,Ann,Ann; Bob = €1\nTea,£3,Ann,")
+    == "3: this bill is in £, but an earlier one is in €"
+}
+
+test "the rule of one use of commas covers exact amounts, but not portions" {
+  expect problem(header + "Villa,\"2,000\",Ann,\"Ann; Bob = 1,50\"")
+    == "2: '1,50' has a decimal comma, but an earlier amount has a thousands comma"
+  expect problem(header + "Tea,3,Ann,\"Ann; Bob = 1,50\"\nVilla,\"2,000\",Ann,")
+    == "3: '2,000' has a thousands comma, but an earlier amount has a decimal comma"
+  expect problem(header + "Villa,\"2,000\",Ann,\"Ann; Bob x1,50\"") == "accepted"
+}
+
+test "exact amounts that don't fit their bill are refused, with the difference" {
+  short = "less than the bill, and nobody takes the rest"
+  (sharers, difference) = each(
+    ("Ann = £20; Bob = £26.25", "£3.75 {short}"),
+    ("Ann = 49.99; Bob x0", "£0.01 {short}"),
+    ("everyone; Ann = 20; Bob = 20", "£10.00 {short}"),
+    ("Ann; Bob = 50.01", "£0.01 more than the bill"),
+    ("everyone; Bob = 1050", "£1,000.00 more than the bill"),
+  )
+  expect problem(header + "Dinner,£50,Ann,{sharers}\nTea,1,Bob,")
+    == "2: the exact amounts are {difference}"
+}
+
+test "a bill that can't be split is refused ahead of a later mistake" {
+  rows = "Dinner,50,Ann,{each("Bob = 1", "Bob x0", "everyone; Bob = 51")}\nTea,lots,Bob,"
+  expect read(header + rows) fails Problem { line: 2, .. }
+  expect read(
+    header + "Dinner,50,Ann,all; Ann = 1\nTea,lots,Bob,",
+    read_guest_list("Ann"),
+  ) fails Problem { line: 2, .. }
+}
+
+test "exact amounts aren't counted toward the total, and can't overflow" {
+  most = "92233720368547758.07"
+  expect charges("Moon,{most},Ann,Ann; Bob = {most}") == ["Ann 0", "Bob {Int.max_value()}"]
+  expect problem(header + "Tea,0,Ann,Ann = {most}; Bob = {most}")
+    == "2: the exact amounts are 184,467,440,737,095,516.14 more than the bill"
 }

@@ -1,9 +1,10 @@
-// The mark that may follow a name, as in "Ann x7".
+// The mark that may follow a name, as in "Ann x7" or "Bob = £40".
 import unicode
 import ./division { Portions, Stake }
+import ./money
 
 // `number` is whatever follows the sign, and may be a bad one.
-pub data Mark { number: Text }
+pub data Mark { is_exact: Bool, number: Text }
 
 // Parts a name from its first mark, if it has one.
 pub fn cut_mark(text: Str) -> (Str, Mark?) {
@@ -11,8 +12,11 @@ pub fn cut_mark(text: Str) -> (Str, Mark?) {
   for (at, char) in unicode.char_indices(text) {
     if unicode.is_default_ignorable(char) { continue }
     rest = text[at + char.utf8_size()..]
-    if char is '×' | '*' or (char is 'x' | 'X' and starts_word and starts_with_number(rest)) {
-      return (text[..at], Mark { number: unicode.trim(visible(rest)) })
+    if char is '=' | '×' | '*' or (char is 'x' | 'X' and starts_word and starts_with_number(rest)) {
+      return (
+        text[..at],
+        Mark { is_exact: char == '=', number: unicode.words(visible(rest)).join(" ") },
+      )
     }
 
     starts_word = char.is_space()
@@ -40,7 +44,13 @@ fn is_sign(char: Char) -> Bool { char is '+' | '−' or unicode.category(char).l
 pub fn Mark.has_another(self) -> Bool { cut_mark(@number).1 is not none }
 
 // Returns none if the number is a bad one.
-pub fn Mark.stake(self) -> Stake? { :portions(try parse_portions(@number)) }
+pub fn Mark.stake(self) -> Stake? {
+  if @is_exact {
+    :exact((try money.parse(@number)).0)
+  } else {
+    :portions(try parse_portions(@number))
+  }
+}
 
 // Reads a number such as "7", "0.5" or "1,25".
 fn parse_portions(text: Str) -> Portions? {

@@ -10,8 +10,11 @@ pub table Currency | sign: Str {
   euro             | "€"
 }
 
-pub fn Currency.format(self, amount: Pence) -> Text {
-  "{@sign}{(amount / 100).with_commas()}.{(amount % 100).zero_pad(2)}"
+// It takes sums that are too large to be a bill, so that a refusal can show them.
+pub fn Currency.format(self, amount: i128) -> Text {
+  require amount >= 0
+
+  "{@sign}{(amount / 100).text().with_commas()}.{Int(amount % 100).zero_pad(2)}"
 }
 
 // Reads an amount such as "12", "£1,234.50" or "12,5 €".

@@ -28,7 +28,7 @@ fn listings_in(cell: Str) -> List<Listing> {
           and is_digit(seen.bytes.first())
           and edit listings.last() is some(last)
           and edit last.mark is some(mark) {
-        mark.number.add(",{unicode.trim(seen)}")
+        mark.number.add(",{tidy(seen)}")
       } else {
         (name, mark) = cut_mark(piece)
         listings.push(Listing { name: tidy(name), mark })
@@ -110,6 +110,7 @@ fn Listing.objection_to_mark(self) -> Text? {
 
   if mark.has_another() { return "'{@name}' has two marks" }
   if mark.stake() is not none { return none }
+  if mark.is_exact { return not_an_amount(mark.number) }
   "'{@name}' can't have '{mark.number}' portions; write 0 to 10000, with up to two decimals"
 }
 
