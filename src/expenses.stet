@@ -4,7 +4,7 @@ part expenses/rules, expenses/lemmas
 
 import csv
 import unicode
-import ./division { Misfit, Sharer, Stake, misfit, one_portion }
+import ./division { Misfit, Sharer, Stake, misfit }
 import ./guests { Guests, are_different, is_same_name, name_key }
 import ./marks { Mark, cut_mark, visible }
 import ./money { Comma, Currency, Pence }
@@ -255,7 +255,10 @@ fn Entry.sharers_among(self, guests: Guests) -> List<Sharer> {
     :only(people) => people
   }
 
-  people.map(person => Sharer { person, stake: @stakes.get(person) else :portions(one_portion) })
+  people.map(person => Sharer {
+    person,
+    stake: @stakes.get(person) else guests.usual_stake(person),
+  })
 }
 
 fn Entry.refusal(self, reason: Misfit, currency: Currency) -> Problem {

@@ -576,3 +576,17 @@ test "exact amounts aren't counted toward the total, and can't overflow" {
   expect problem(header + "Tea,0,Ann,Ann = {most}; Bob = {most}")
     == "2: the exact amounts are 184,467,440,737,095,516.14 more than the bill"
 }
+
+test "a guest's usual portions apply wherever a row gives them no mark" {
+  guests = read_guest_list("Ann,The Smiths x2,Kit x0,5")
+  expect guests.names == ["Ann", "The Smiths", "Kit"]
+  for sharers in ["", "everyone", "everyone; kit", "kit; the smiths; ann"] {
+    expect charges("Villa,7,Ann,{sharers}", guests) == ["Ann 200", "Kit 100", "The Smiths 400"]
+  }
+
+  expect charges("Wine,2,Ann,everyone; the smiths x1; Kit x0", guests)
+    == ["Ann 100", "The Smiths 100"]
+  expect charges("Wine,4,Ann,everyone; The Smiths = 1", guests)
+    == ["Ann 200", "Kit 100", "The Smiths 100"]
+  expect charges("Wine,2,Ann,Kit x3\nTea,3,Ann,Ann; Kit", guests) == ["Ann 200", "Kit 100"]
+}

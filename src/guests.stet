@@ -1,5 +1,6 @@
 // The people that a file or a guest list names, each of them once, however their name was typed.
 import unicode
+import ./division { Portions, Stake, one_portion }
 import ./party { Person }
 
 // Phones and word processors choose these shapes without asking.
@@ -35,6 +36,7 @@ pub spec fn are_different(names: [Text]) -> Bool {
 pub type Guests {
   pub readonly names: List<Text>,
   pub readonly is_closed: Bool = false,
+  pub readonly usual_portions: Map<Person, Portions> = Map(),
   by_key: Map<Text, Person>,
 }
   // Nobody is there twice.
@@ -50,6 +52,15 @@ pub fn Guests.new() -> Guests {
 
 // From now on, nobody can be added.
 pub fn Guests.close(edit self) { @is_closed = true }
+
+pub fn Guests.set_usual_portions(edit self, person: Person, portions: Portions) {
+  @usual_portions[person] = portions
+}
+
+// What someone takes of a bill that gives them no mark.
+pub fn Guests.usual_stake(self, person: Person) -> Stake {
+  :portions(@usual_portions.get(person) else one_portion)
+}
 
 pub fn Guests.find(self, name: Str) -> Person? { @by_key.get(name_key(name)) }
 

@@ -13,7 +13,7 @@ import ./settle { Repayment }
 data Options {
   file: cli.FileOrDash?,  // a CSV of what, amount, paid by and shared by (default: invent a party)
   out: cli.File?,  // save the picture here (default: print it)
-  guests: Text?,  // everyone who was there, as in "Ann; Bob" (default: whoever the file names)
+  guests: Text?,  // everyone who was there, as in "Ann; Bob x2" (default: whoever the file names)
   title: Text = "Settling Up Underground",  // the heading on the slate
   seed: Int?,  // choose the invented party and the scenery
 }

@@ -230,6 +230,22 @@ test "a bad guest list, or one with no file, is a wrong option" with scenarios {
     ("picnic.csv --guests 'all'", ": 'all' isn't plainly one person"),
     ("picnic.csv --guests 'Ann; Bob & Cy'", ": 'Bob & Cy' isn't plainly one person"),
     ("picnic.csv --guests 'Ann; 7'", ": '7' is an amount, and can't be a name"),
+    (
+      "picnic.csv --guests 'Ann; Bob = 4'",
+      ": 'Bob' can only have portions above 0 here, as in 'Kit x0.5'",
+    ),
+    (
+      "picnic.csv --guests 'Ann; Bob x0.00'",
+      ": 'Bob' can only have portions above 0 here, as in 'Kit x0.5'",
+    ),
+    (
+      "picnic.csv --guests 'Ann; Bob x.5'",
+      ": 'Bob' can't have '.5' portions; write 0 to 10000, with up to two decimals",
+    ),
+    ("picnic.csv --guests 'Ann; Bob x2 x2'", ": 'Bob' has two marks"),
+    ("picnic.csv --guests 'Ann; x2'", ": a mark needs a name before it, as in 'Bob x2'"),
+    ("picnic.csv --guests 'Ann; all x2'", ": 'all' isn't plainly one person"),
+    ("picnic.csv --guests 'Ann x2; ann x3'", ": 'ann' is on the list twice"),
     ("--guests 'Ann; Bob'", " needs a file of expenses"),
   )
   with_tool(() => {

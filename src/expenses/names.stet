@@ -126,31 +126,40 @@ fn check_names(cell: Str, line: Int) {
 
 pub data BadGuestList { message: Text }
 
-// Reads a list such as "Ann; Bob; Chloé".
+// Reads a list such as "Ann; Chloé; The Smiths x2".
 pub fn read_guest_list(text: Str) -> Guests {
   // The guests are those on the list, in its order and as it spells them.
   claim if succeeds { result.is_closed and result.names == names_in(text) }
 
-  names = names_in(text)
-  if names.is_empty() { fail BadGuestList { message: "the list has no names" } }
-  if listings_in(text).any(each => each.mark is not none) {
-    fail BadGuestList { message: "a guest can't have a mark" }
-  }
-
+  listings = listings_in(text)
+  if listings.is_empty() { fail BadGuestList { message: "the list has no names" } }
   var guests = Guests.new()
-  for at, name in names {
-    invariant guests.names == names[..at] and not guests.is_closed
+  for at, listing in listings {
+    invariant guests.names == names_in(text)[..at] and not guests.is_closed
 
-    if is_phrase(name) {
-      fail BadGuestList { message: "'{name}' isn't plainly one person" }
+    if listing.objection_as_guest() is some(message) { fail BadGuestList { message } }
+    if guests.named(listing.name) != at {
+      fail BadGuestList { message: "'{listing.name}' is on the list twice" }
     }
 
-    if objection_to(name) is some(message) { fail BadGuestList { message } }
-    if guests.named(name) != at {
-      fail BadGuestList { message: "'{name}' is on the list twice" }
+    if listing.mark?.stake() is some(:portions(portions)) {
+      guests.set_usual_portions(at, portions)
     }
   }
 
   guests.close()
   guests
+}
+
+fn Listing.objection_as_guest(self) -> Text? {
+  if not name_key(@name).is_empty() and is_phrase(@name) {
+    return "'{@name}' isn't plainly one person"
+  }
+
+  if (@objection_to_mark() else objection_to(@name)) is some(message) { return message }
+  if @mark?.stake() is some(:exact(_) | :portions(0)) {
+    return "'{@name}' can only have portions above 0 here, as in 'Kit x0.5'"
+  }
+
+  none
 }
