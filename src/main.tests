@@ -253,3 +253,60 @@ test "a bad guest list, or one with no file, is a wrong option" with scenarios {
       == CommandResult { exit_code: 2, stderr: "underground: --guests{message}\n" }
   })
 }
+
+test "uneven bills are repaid" with scenarios {
+  (options, sheet, repayments) = each(
+    (
+      "",
+      header + "Villa,£1700,Ann,Ann x7; Bob ×7; Cy X 3\n",
+      "Bob pays Ann £700.00\nCy pays Ann £300.00\n",
+    ),
+    (
+      "",
+      header + "Dinner,£100,Ann,everyone; Bob = £40; Cy x0; Dev x0.5\n",
+      "Bob pays Ann £40.00\nDev pays Ann £20.00\n",
+    ),
+    (
+      "",
+      header + "Cake,£1.00,Dev,Cy x4; Bob x2; Ann\nSweet,£0.01,Dev,Bob; Ann\n",
+      "Cy pays Dev £0.57\nBob pays Dev £0.29\nAnn pays Dev £0.15\n",
+    ),
+    (
+      "--guests 'Ann; The Smiths x2; Kit x0.5'",
+      header
+        + "Villa,£700,Ann,everyone\nTaxi,£30,Ann,Ann; The Smiths\nWine,£20,Ann,Ann; the smiths x1\n",
+      "The Smiths pays Ann £430.00\nKit pays Ann £100.00\n",
+    ),
+    (
+      "",
+      "what;amount;paid by;shared by\nDinner;50,00 €;Ann;Bob = 18,50 €, Ann, Cy*0,5\n",
+      "Bob pays Ann €18.50\nCy pays Ann €10.50\n",
+    ),
+  )
+  with_tool(() => {
+    expect run_command("- -o trip.svg {options}", input: sheet)
+      == CommandResult { stderr: repayments }
+  })
+}
+
+test "a bill that can't be split leaves no picture" with scenarios {
+  (rows, message) = each(
+    (
+      "Dinner,£50,Ann,Ann = £20; Bob = £26.25\n",
+      "line 2: the exact amounts are £3.75 less than the bill, and nobody takes the rest",
+    ),
+    (
+      "Tea,£4,Bob,everyone\nDinner,£50,Ann,Ann; Bob = €20\n",
+      "line 3: this share is in €, but an earlier amount is in £",
+    ),
+    (
+      "Taxi,£12,Max 2,Max 2; Malcolm X\nHotel,£90,Ann,Ann; Bob 60%\n",
+      "line 3: 'Bob 60%' can't be a name; write portions as in 'Bob x2', or an exact amount as in 'Bob = £40'",
+    ),
+  )
+  with_tool(() => {
+    expect run_command("- -o trip.svg", input: header + rows)
+      == CommandResult { exit_code: 1, stderr: "underground: {message}\n" }
+    expect scenarios.read_file("trip.svg") is none
+  })
+}

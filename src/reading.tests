@@ -329,3 +329,24 @@ test "a guest whom the file never names has a tree" {
   expect party.names == ["Dev", "Bob", "Ann"]
   expect_well_drawn(party)
 }
+
+test "an uneven bill is one truffle, with no marks on its names and no thread for x0" {
+  party =
+    party_from("Dinner,£100,Ann,everyone; Bob = £40; Cy x0; Dev x0.5\nTea,£1,Bob,Ann x2; Bob x2")
+  expect_well_drawn(party)
+  seen = forest.read(svg.read(picture.draw(party, settle.repayments(party), "", 0)))
+  expect seen.trees.map(tree => tree.name).sorted() == ["Ann", "Bob", "Cy", "Dev"]
+  [tea, dinner] = seen.truffles else panic("there are two bills")
+  expect tea.words == "Tea £1.00" and dinner.words == "Dinner £100.00 split unevenly"
+  expect dinner.threads.map(flow => flow.tooltip).sorted() == [
+    "Dinner: Ann had £40.00",
+    "Dinner: Ann paid £100.00",
+    "Dinner: Bob had £40.00",
+    "Dinner: Dev had £20.00",
+  ]
+}
+
+test "the most uneven bills are well drawn" {
+  sharers = each("Ann x10000; Bob x0.01; Cy", "Ann; Bob; Cy = 0.01", "everyone; Cy x0; Ann x0; Bob")
+  expect_well_drawn(party_from("I,{each("0.02", "92233720368547758.07")},Ann,{sharers}"))
+}

@@ -7,13 +7,16 @@ check() {
   shift 2
 
   # Each bill divides exactly, so that the balances can be worked out here.
-  awk -v people="$people" -v bills="$bills" 'BEGIN {
+  awk -v people="$people" -v bills="$bills" -v uneven="${uneven:-}" 'BEGIN {
     print "what,amount,paid by,shared by"
     for (bill = 0; bill < bills; bill++) {
       payer = bill * 7 % people; share = 13 + bill * 7919 % 2000; total = 0; sharers = ""
       for (person = 0; person < people; person++) {
         if ((person + 1) * (bill + 3) % 5 == 1) continue
-        sharers = sharers "P" person ";"; total += share; balance[person] -= share
+        owed = share; mark = ""
+        if (uneven && person % 3 == 1) { owed = share * (person % 4); mark = " x" person % 4 }
+        if (uneven && person % 3 == 2) { owed = 100 * person; mark = " = " person }
+        sharers = sharers "P" person mark ";"; total += owed; balance[person] -= owed
       }
       balance[payer] += total
       printf "Thing %d,%d.%02d,P%d,%s\n", bill, total / 100, total % 100, payer, sharers
@@ -36,3 +39,8 @@ check 120 6
 # The file never names the last ten guests, who must neither pay nor be paid.
 check 120 6 --guests "$(seq -f 'P%g' 0 129)"
 grep -q '130 friends' party.svg
+
+uneven=yes
+check 10 400
+grep -q 'split unevenly' party.svg
+check 120 6
