@@ -4,7 +4,7 @@ part expenses/rules, expenses/lemmas
 
 import csv
 import unicode
-import ./division { Misfit, Sharer, Stake, misfit }
+import ./division { Misfit, Sharer, Stake, misfit, one_portion }
 import ./guests { Guests, are_different, is_same_name, name_key }
 import ./marks { Mark, cut_mark, visible }
 import ./money { Comma, Currency, Pence }
@@ -46,7 +46,7 @@ pub fn read(text: Str, guests: Guests = Guests.new()) -> Party {
   // A damaged file is refused, and not read as far as the damage.
   claim if succeeds { is_csv(text, separator_of(text)) }
 
-  // Each row that isn't blank becomes one bill, with that row's amount, payer and sharers.
+  // Each row that isn't blank becomes one bill, with that row's amount, payer, sharers and marks.
   claim if succeeds {
     if csv.rows(text, separator_of(text)) returns table {
       filled_rows(table).size > 0
@@ -155,12 +155,28 @@ fn Tally.add(edit self, row: Row, line: Int) {
 
 // The row's names and marks have been checked, and its sharers are among the guests.
 fn Tally.read_stakes(edit self, row: Row, line: Int) -> Map<Person, Stake> {
+  claim if succeeds {
+    are_marks_in(result, listings_in(row.sharers), @guests.names)
+  }
+
+  claim if succeeds { are_priced_in(listings_in(row.sharers), @currency) }
+  claim old @currency is :unmarked or @currency == old @currency
+
+  listings = listings_in(row.sharers)
   var stakes = Map<Person, Stake>()
-  for listing in listings_in(row.sharers) {
+  for done, listing in listings {
+    invariant are_marks_in(stakes, listings[..done], @guests.names)
+    invariant are_priced_in(listings[..done], @currency)
+
     mark = listing.mark else continue
     if mark.is_exact { _ = @read_amount(mark.number, line, :share) }
     person = @guests.find(listing.name) else panic("the sharers have been read")
-    stakes[person] = mark.stake() else panic("the marks have been checked")
+    stake = mark.stake() else panic("the marks have been checked")
+    prove listing.marks(@guests.names[person]) and listing.stake() == stake
+    spec before = stakes
+    stakes[person] = stake
+    prove every other, _ in before { stakes.has(other) }
+    prove stakes.has(person)
   }
 
   stakes
@@ -249,16 +265,22 @@ fn read_sharers(edit guests: Guests, row: Row, line: Int) -> Sharers {
   }
 }
 
+fn Entry.stake_of(self, person: Person, guests: Guests) -> Stake {
+  @stakes.get(person) else guests.usual_stake(person)
+}
+
 fn Entry.sharers_among(self, guests: Guests) -> List<Sharer> {
+  claim every each in result { each.stake == @stake_of(each.person, guests) }
+  claim every person in 0..guests.names.size {
+    result.count(each => each.person == person) == @helpings(person)
+  }
+
   people = match @sharers {
     :everyone => List.filled_by(guests.names.size, person => Person(person))
     :only(people) => people
   }
 
-  people.map(person => Sharer {
-    person,
-    stake: @stakes.get(person) else guests.usual_stake(person),
-  })
+  people.map(person => Sharer { person, stake: @stake_of(person, guests) })
 }
 
 fn Entry.refusal(self, reason: Misfit, currency: Currency) -> Problem {
@@ -275,11 +297,12 @@ fn Entry.refusal(self, reason: Misfit, currency: Currency) -> Problem {
 // In a tie, odd pennies go to those who have had the fewest so far, so that they don't pile up on
 // one.
 fn Entry.split(self, guests: Guests, currency: Currency, edit odd_pennies: [Int]) -> Bill {
-  claim if succeeds { @is_split_as(result, guests.names.size) }
+  claim if succeeds { @is_split_as(result, guests) }
 
   sharers = @sharers_among(guests).sorted_by(each => odd_pennies[each.person])
   if misfit(@amount, sharers) is some(reason) { fail @refusal(reason, currency) }
   bill = Bill.divide(@what, @amount, @payer, sharers)
+  proof dividing_keeps_step(self, guests, sharers, bill)
   for share in bill.shares {
     if share.has_odd_penny { odd_pennies[share.person] += 1 }
   }

@@ -62,7 +62,11 @@ pub fn Guests.usual_stake(self, person: Person) -> Stake {
   :portions(@usual_portions.get(person) else one_portion)
 }
 
-pub fn Guests.find(self, name: Str) -> Person? { @by_key.get(name_key(name)) }
+pub fn Guests.find(self, name: Str) -> Person? {
+  claim if result is some(person) { person < @names.size and is_same_name(@names[person], name) }
+
+  @by_key.get(name_key(name))
+}
 
 // Finds a person. Someone new is added, unless the list is closed.
 pub fn Guests.named(edit self, name: Str) -> Person? {
@@ -73,7 +77,7 @@ pub fn Guests.named(edit self, name: Str) -> Person? {
   }
 
   claim @names == old @names or (not @is_closed and @names == old @names + [name])
-  claim @is_closed == old @is_closed
+  claim @is_closed == old @is_closed and @usual_portions == old @usual_portions
 
   key = name_key(name)
   if @by_key.get(key) is some(person) { return person }
@@ -86,6 +90,7 @@ pub fn Guests.named(edit self, name: Str) -> Person? {
 // Whether these are the guests `before`, and any who have been let in since.
 pub spec fn Guests.grew_from(self, before: Guests) -> Bool {
   @is_closed == before.is_closed
+    and @usual_portions == before.usual_portions
     and before.names.is_prefix_of(@names)
     and (not @is_closed or @names == before.names)
 }

@@ -1,5 +1,5 @@
 // Who was there, what they bought, and where that leaves each of them.
-import ./division { Share, Sharer, are_fair, divide, misfit, one_portion }
+import ./division { Share, Sharer, are_fair, are_those_of, divide, misfit, one_portion }
 import ./money { Currency, Pence }
 
 // A position in a party's list of names.
@@ -23,6 +23,7 @@ pub type Bill {
 pub fn Bill.divide(what: Str, amount: Pence, payer: Person, sharers: [Sharer]) -> Bill {
   require misfit(amount, sharers) is none
   claim result.what == what and result.amount == amount and result.payer == payer
+  claim are_those_of(result.shares, sharers)
 
   Bill { what, amount, payer, shares: divide(amount, sharers) }
 }

@@ -5,20 +5,66 @@ part of expenses
 spec fn is_party_for(party: Party, rows: [Row], listed: Guests) -> Bool {
   opaque
   party.bills.size == rows.size
-    and (every at, row in rows { row.became(party.bills[at], party) })
+    and (every at, row in rows { row.became(party.bills[at], party, listed) })
     and are_those_named(party.names, rows, listed.names)
     and (not listed.is_closed or party.names == listed.names)
 }
 
-// Each sharer has exactly one share, and nobody else has any.
-spec fn Row.became(self, bill: Bill, party: Party) -> Bool {
+// Each sharer has exactly one share, unless they have no portions, and nobody else has any. A share
+// has the stake that the row gives it, and `Bill` claims that its amount is what that calls for.
+spec fn Row.became(self, bill: Bill, party: Party, listed: Guests) -> Bool {
+  opaque
   bill.what == tidy(@what)
     and @costs(bill.amount, party.currency)
     and @is_paid_by(bill.payer, party.names)
     and @names_no_amount()
+    and are_priced_in(listings_in(@sharers), party.currency)
+    and (every share in bill.shares {
+      share.person < party.names.size
+        and @gives(party.names[share.person], share.stake, listed.usual_stake(share.person))
+    })
     and every person, name in party.names {
-      bill.helpings(person) == if @is_shared_by(name) { 1 } else { 0 }
+      @serves(name, bill.helpings(person), listed.usual_stake(person))
     }
+}
+
+// Whether this is how many shares the row calls for someone to have.
+spec fn Row.serves(self, name: Text, helpings: Int, usual: Stake) -> Bool {
+  opaque
+  if helpings == 0 {
+    not @is_shared_by(name) or @gives(name, :portions(0), usual)
+  } else {
+    helpings == 1 and @is_shared_by(name)
+  }
+}
+
+// Someone's stake is what their mark says, or their usual one if they have no mark.
+spec fn Row.gives(self, name: Text, stake: Stake, usual: Stake) -> Bool {
+  if any each in listings_in(@sharers) { each.marks(name) } {
+    any each in listings_in(@sharers) { each.marks(name) and each.stake() == stake }
+  } else {
+    stake == usual
+  }
+}
+
+spec fn Listing.marks(self, name: Text) -> Bool { @mark is not none and is_same_name(name, @name) }
+
+spec fn Listing.stake(self) -> Stake? { @mark?.stake() }
+
+// Whether this is what an item of the guest list takes of a bill that gives it no mark.
+spec fn Listing.is_usually(self, stake: Stake) -> Bool {
+  stake is :portions(portions)
+    and portions > 0
+    and if @mark is none { portions == one_portion } else { @stake() == stake }
+}
+
+// No exact amount has the sign of another currency.
+spec fn are_priced_in(listings: [Listing], currency: Currency) -> Bool {
+  every each in listings {
+    if each.mark is some(mark) and mark.is_exact {
+      money.parse(mark.number) is some((_, sign)) and (sign is :unmarked or sign == currency)
+    }
+  }
 }
 
 spec fn Row.costs(self, amount: Pence, currency: Currency) -> Bool {
