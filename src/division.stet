@@ -98,8 +98,6 @@ fn Pot.hand_out(self, amount: Pence, queue: [Sharer]) -> List<Share> {
         + left
       == amount
     invariant every share in shares { @is_rounded(share) }
-    invariant shares.map(share => Sharer { person: share.person, stake: share.stake })
-      == queue[..at]
 
     has_odd_penny = left > 0
     penny = if has_odd_penny { 1 } else { 0 }

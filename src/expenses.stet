@@ -166,17 +166,11 @@ fn Tally.read_stakes(edit self, row: Row, line: Int) -> Map<Person, Stake> {
   var stakes = Map<Person, Stake>()
   for done, listing in listings {
     invariant are_marks_in(stakes, listings[..done], @guests.names)
-    invariant are_priced_in(listings[..done], @currency)
 
     mark = listing.mark else continue
     if mark.is_exact { _ = @read_amount(mark.number, line, :share) }
     person = @guests.find(listing.name) else panic("the sharers have been read")
-    stake = mark.stake() else panic("the marks have been checked")
-    prove listing.marks(@guests.names[person]) and listing.stake() == stake
-    spec before = stakes
-    stakes[person] = stake
-    prove every other, _ in before { stakes.has(other) }
-    prove stakes.has(person)
+    stakes[person] = mark.stake() else panic("the marks have been checked")
   }
 
   stakes

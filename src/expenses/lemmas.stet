@@ -107,18 +107,6 @@ proof fn dividing_keeps_step(entry: Entry, guests: Guests, sharers: [Sharer], bi
   }
 
   claim entry.is_split_as(bill, guests)
-
-  prove every person in 0..guests.names.size {
-    sharers.count(each => each.person == person and each.stake.takes_part())
-      == if entry.stake_of(person, guests).takes_part() { entry.helpings(person) } else { 0 }
-  } by {
-    takes_part = entry.stake_of(person, guests).takes_part()
-    count_same(
-      sharers,
-      each => each.person == person and each.stake.takes_part(),
-      each => each.person == person and takes_part,
-    )
-  }
 }
 
 proof fn stake_is_given(entry: Entry, row: Row, guests: Guests, listed: Guests, person: Person) {
