@@ -45,7 +45,7 @@ pub type Guests {
   claim every key, person in @by_key { person < @names.size and name_key(@names[person]) == key }
 
 pub fn Guests.new() -> Guests {
-  claim result.names.is_empty() and not result.is_closed
+  claim result.names.is_empty() and not result.is_closed and result.usual_portions.is_empty()
 
   Guests { names: [], by_key: Map() }
 }

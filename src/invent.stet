@@ -39,6 +39,8 @@ pub fn party(seed: Int) -> Party {
   host = 0
   var invented = Party.new(rng.sample(guests, people), :pound)
   cheese = cheeses[rng.below(cheeses.size)]
+
+  // allow(slow-guard): it checks at most six shares.
   invented.add(Bill.split(cheese, price_near(edit rng, 120), host, everyone))
 
   var payers: List<Person> = rng.sample(everyone[1..], 4) + [host, host]

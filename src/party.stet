@@ -35,6 +35,7 @@ pub fn Bill.split(what: Str, amount: Pence, payer: Person, sharers: [Person]) ->
   claim result.shares.size == sharers.size
   claim every at, share in result.shares { share.person == sharers[at] }
   claim every person: Person { result.helpings(person) == sharers.count_of(person) }
+  claim every share in result.shares { share.stake == :portions(one_portion) }
 
   Bill.divide(what, amount, payer, sharers.map(person => Sharer {
     person,
