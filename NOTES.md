@@ -30,16 +30,17 @@ None.
 - Odd pennies go to the sharers who lost the largest fraction, then to those who have had the fewest so
   far, and then in the order they're listed. Beside `everyone`, that's the order of the whole party.
 - An `x` starts a word if a space or nothing is before it, so `Bobx2` and `Bob (x2)` are names. A number
-  follows it if a numeral of any script does, after any signs or points, so `Bob x½` is a bad number.
-  `×`, `*` and `=` are marks wherever they are, so `Bob*` is refused. Invisible characters change no mark.
+  follows it if a numeral of any script does, after any spaces, signs or points, so `Bob x½` is a bad
+  number. `×`, `*` and `=` are marks wherever they are, so `Bob*` is refused. Invisible characters
+  change no mark.
 - Portions have no mark for thousands, so `x1,000` is refused. Their comma doesn't count toward the
   file's one use of commas.
 - The sign on an exact amount can be the one that gives the file its currency.
 - `Bob = 0`, or a share that comes to nothing, still has a thread, and counts toward `split unevenly`.
   Someone with `x0` doesn't.
 - A bill that nobody shares is refused even if it's 0.
-- Without a guest list, only the whole file says who `everyone` is. So if such a bill has nobody to share
-  it or to take the rest, a mistake on a later line is reported first.
+- Without a guest list, only the whole file says who `everyone` is. So if a bill for everyone has nobody
+  to share it or to take the rest, a mistake on a later line is reported first.
 - Names match whatever their case, extra spaces, invisible characters, or shape of apostrophe or
   hyphen, and are shown as first written, less any control characters or direction marks.
 - `everybody` and `all` mean `everyone`.
