@@ -1,7 +1,8 @@
 # Notes
 
 ## Open questions about the spec
-None.
+- Should the statement stop a spreadsheet from running a description such as `=1+1` as a formula? The
+  usual guard is a `'` in front, but cells are to be spelled as in the picture, so for now it doesn't.
 
 ## Rules that must always hold
 1. Making the repayments squares everybody, to the penny.
@@ -15,8 +16,8 @@ None.
 7. A file that can't be understood is refused, with its line. No bill is skipped or guessed at.
 8. Each row is one bill, with that row's amount, payer, sharers and marks, and `everyone` leaves out
    nobody but those marked `x0`.
-9. The picture never replaces the expenses. `-o` only replaces a file that's empty, or that starts
-   with `<svg` or `<?xml`.
+9. Neither the picture nor the statement ever replaces the expenses. `-o` only replaces a file that's
+   empty, one that starts with `<svg` or `<?xml`, or, with `--statement`, an earlier statement.
 10. A file whose `currency` column names two currencies is never settled.
 11. With a guest list, the people who are drawn, and who share a bill for everyone, are exactly those
     on it, apart from a row's `x0`. Nobody else pays or is paid.
@@ -25,6 +26,8 @@ None.
     its true proportion of the rest, and someone with `x0` is charged nothing.
 14. With no marks in the file or the guest list, a file that's accepted gives the same picture and
     repayments as it did before there were marks. So does an invented party.
+15. Every share in the statement is the one that the picture shows for the same file and guest list.
+    Each bill's shares add up to its amount, and each balance is just what the repayments square.
 
 ## Other rules that a user would notice
 - Odd pennies go to the sharers who lost the largest fraction, then to those who have had the fewest so
@@ -65,3 +68,10 @@ None.
 - Bills fill beds of up to eight, in the file's order. Within a bed each lies as high as it fits, which
   may be above an earlier one. Each bed has fresh roots, with everyone's name repeated.
 - A line of a label with a character that the chalk lettering lacks is set in the viewer's font.
+- An earlier statement is known by its shape, whatever the file is called: the three headings and at
+  least one person, at least one bill, and then `Had`, `Paid` and `Balance` with no payer. Its amounts
+  and shares are all numbers or empty. It still counts if a spreadsheet has saved it with other line
+  endings, a byte-order mark or fewer decimals, but not with a column of notes or a row after the totals.
+- A character that an SVG can't hold, such as an escape in a description, is `�` in both the picture
+  and the statement.
+- In an invented party's statement, the host has the first column.
