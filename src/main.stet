@@ -1,4 +1,4 @@
-// The command: reads a CSV of expenses, draws it, and lists the repayments.
+// The command: reads a CSV of expenses, draws it or writes its statement, and lists the repayments.
 import cli
 import io
 import system
@@ -8,17 +8,23 @@ import ./invent
 import ./party { Party }
 import ./picture
 import ./settle { Repayment }
+import ./statement
 
 // Draws shared expenses as a chalk forest in SVG, and works out who should pay whom back.
 data Options {
   file: cli.FileOrDash?,  // a CSV of what, amount, paid by and shared by (default: invent a party)
-  out: cli.File?,  // save the picture here (default: print it)
+  out: cli.File?,  // save the picture or the statement here (default: print it)
   guests: Text?,  // everyone who was there, as in "Ann; Bob x2" (default: whoever the file names)
+  statement: Bool,  // make a CSV of everyone's shares, in place of the picture
   title: Text = "Settling Up Underground",  // the heading on the slate
   seed: Int?,  // choose the invented party and the scenery
 }
 
 Options is cli.Cli { file as "FILE", out as "-o --out" }
+
+fn Options.product(self) -> Str {
+  if @statement { "the statement" } else { "the picture" }
+}
 
 data Failure { exit_code: u8, message: Text }
 
@@ -63,27 +69,35 @@ fn holds_other_data(path: Path) -> Bool {
   not start.starts_with("<svg") and not start.starts_with("<?xml")
 }
 
-fn refuse_to_lose_data(out: Path) {
+fn refuse_to_lose_data(out: Path, options: Options) {
   would_lose = holds_other_data(out) catch e {
-    fail Failure { exit_code: 3, message: "the picture wasn't written: {e}" }
+    fail Failure { exit_code: 3, message: "{options.product()} wasn't written: {e}" }
   }
 
   if would_lose {
-    fail Failure { exit_code: 2, message: "the picture would overwrite a file that isn't an SVG" }
+    fail Failure {
+      exit_code: 2,
+      message: "{options.product()} would overwrite a file that isn't an SVG",
+    }
   }
 }
 
 fn run(options: Options) {
   guests = read_guests(options)
-  if options.out is some(out) { refuse_to_lose_data(out.path()) }
+  if options.out is some(out) { refuse_to_lose_data(out.path(), options) }
 
   // A file always gives the same picture, but each invented party is a new one.
   seed = options.seed else if options.file is none { Random.below(1_000_000) } else { 0 }
   party = if options.file is some(file) { read_party(file, guests) } else { invent_party(seed) }
   repayments = settle.repayments(party)
-  svg = picture.draw(party, repayments, options.title, seed)
-  io.save_or_print(options.out?.path(), add => add(svg)) catch e {
-    fail Failure { exit_code: 3, message: "the picture wasn't written: {e}" }
+  text = if options.statement {
+    statement.write(party)
+  } else {
+    picture.draw(party, repayments, options.title, seed)
+  }
+
+  io.save_or_print(options.out?.path(), add => add(text)) catch e {
+    fail Failure { exit_code: 3, message: "{options.product()} wasn't written: {e}" }
   }
 
   list_repayments(party, repayments)

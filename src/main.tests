@@ -310,3 +310,110 @@ test "a bill that can't be split leaves no picture" with scenarios {
     expect scenarios.read_file("trip.svg") is none
   })
 }
+
+const villa = header + "Villa,£1700,Ann,Ann x7; Bob x7; Cy x3\nTea,£3,Bob,Bob\n"
+const villa_repayments = "Bob pays Ann £700.00\nCy pays Ann £300.00\n"
+
+const villa_statement = """
+  what,amount,paid by,Ann,Bob,Cy
+  Villa,1700.00,Ann,700.00,700.00,300.00
+  Tea,3.00,Bob,,3.00,
+  Had,1703.00,,700.00,703.00,300.00
+  Paid,1703.00,,1700.00,3.00,0.00
+  Balance,0.00,,1000.00,-700.00,-300.00
+
+  """
+
+test "a statement is printed in place of the picture" with scenarios {
+  (options, sheet, stdout, stderr) = each(
+    ("", villa, villa_statement, villa_repayments),
+    (
+      "--guests 'Kit x0.5; The Smiths x2; Ann; Bob'",
+      header + "Dinner,£100,ann,everyone; Bob = £40; Kit x0\nCake,£9,Bob,Bob = 0; Ann; Kit\n",
+      """
+        what,amount,paid by,Kit,The Smiths,Ann,Bob
+        Dinner,100.00,Ann,,40.00,20.00,40.00
+        Cake,9.00,Bob,3.00,,6.00,0.00
+        Had,109.00,,3.00,40.00,26.00,40.00
+        Paid,109.00,,0.00,0.00,100.00,9.00
+        Balance,0.00,,-3.00,-40.00,74.00,-31.00
+
+        """,
+      "The Smiths pays Ann £40.00\nBob pays Ann £31.00\nKit pays Ann £3.00\n",
+    ),
+    (
+      "",
+      "shared by,paid by,what,amount\nBob; Ann; Cy,Cy,Gum,1.00\neveryone,Ann,Mints,1.00\n",
+      """
+        what,amount,paid by,Cy,Bob,Ann
+        Gum,1.00,Cy,0.33,0.34,0.33
+        Mints,1.00,Ann,0.34,0.33,0.33
+        Had,2.00,,0.67,0.67,0.66
+        Paid,2.00,,1.00,0.00,1.00
+        Balance,0.00,,0.33,-0.67,0.34
+
+        """,
+      "Bob pays Ann 0.34\nBob pays Cy 0.33\n",
+    ),
+    (
+      "--title Lyon",
+      "what;amount;paid by;shared by\nCheese,  blue;€1250,50;Chloé;Chloé, Tom\n"
+        + "\"A 12\"\" pizza\";€1251,00;Tom;\n",
+      """
+        what,amount,paid by,Chloé,Tom
+        "Cheese, blue",1250.50,Chloé,625.25,625.25
+        "A 12"" pizza",1251.00,Tom,625.50,625.50
+        Had,2501.50,,1250.75,1250.75
+        Paid,2501.50,,1250.50,1251.00
+        Balance,0.00,,-0.25,0.25
+
+        """,
+      "Chloé pays Tom €0.25\n",
+    ),
+    (
+      "--guests 'Ann; Dev'",
+      header + "Bus,$2,Ann,Ann\n",
+      """
+        what,amount,paid by,Ann,Dev
+        Bus,2.00,Ann,2.00,
+        Had,2.00,,2.00,0.00
+        Paid,2.00,,2.00,0.00
+        Balance,0.00,,0.00,0.00
+
+        """,
+      "Everyone is square already.\n",
+    ),
+  )
+  with_tool(() => {
+    scenarios.write_file("trip.csv", sheet)
+    expect run_command("trip.csv --statement {options}") == CommandResult { stdout, stderr }
+    expect run_command("- --statement -o owed.csv {options}", input: sheet)
+      == CommandResult { stderr }
+    expect scenarios.read_file("owed.csv") == stdout
+  })
+}
+
+test "an invented party has a statement, and the same repayments as its picture" with scenarios {
+  with_tool(() => {
+    expect run_command("--statement --seed 7") == CommandResult {
+      stdout: statement.write(invent.party(7)),
+      stderr: run_command("--seed 7").stderr,
+    }
+  })
+}
+
+test "a mistake leaves no statement, and a failed save is reported" with scenarios {
+  sheet = header + "Tea,£3,Bob,Bob\nCake,lots,Ann,everyone\n"
+  out = each("", "-o owed.csv")
+  with_tool(() => {
+    expect run_command("- --statement {out}", input: sheet) == CommandResult {
+      exit_code: 1,
+      stderr: "underground: line 3: 'lots' isn't an amount such as 12.50\n",
+    }
+
+    expect scenarios.read_file("owed.csv") is none
+    unsaved = run_command("picnic.csv --statement -o nowhere/owed.csv")
+    expect unsaved.exit_code == 3
+    expect unsaved.stderr.starts_with("underground: the statement wasn't written: ")
+  })
+}

@@ -17,6 +17,11 @@ pub fn Currency.format(self, amount: i128) -> Text {
   "{@sign}{(amount / 100).text().with_commas()}.{Int(amount % 100).zero_pad(2)}"
 }
 
+// Writes an amount for a spreadsheet, as in "-1234.50".
+pub fn plain(pence: Int) -> Text {
+  "{if pence < 0 { "-" } else { "" }}{(pence / 100).abs()}.{(pence % 100).abs().zero_pad(2)}"
+}
+
 // Reads an amount such as "12", "£1,234.50" or "12,5 €".
 pub fn parse(text: Str) -> (Pence, Currency)? {
   for currency in Currency.all {

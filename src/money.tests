@@ -9,6 +9,10 @@ expect parse("92233720368547758.07") == (Int.max_value(), :unmarked)
 expect Currency.pound.format(123_405) == "£1,234.05"
 expect Currency.unmarked.format(7) == "0.07"
 
+expect plain(0) == "0.00"
+expect plain(123_405) == "1234.05"
+expect plain(-7) == "-0.07"
+
 test "what isn't plainly an amount is refused" {
   expect parse(each("", "£", "-3", "+3", "1.-5", "3.", "1e3", "ten", "£3€", "1 2")) is none
 }
@@ -21,4 +25,9 @@ expect parse("92233720368547758.08") is none
 
 test "an amount reads back as it was written" (amount: Pence, currency: Currency) {
   expect parse(currency.format(amount)) == (amount, currency)
+}
+
+test "a plain amount reads back, and a debt only adds a minus sign" (amount: Pence) {
+  expect parse(plain(amount)) == (amount, :unmarked)
+  if amount > 0 { expect plain(-amount) == "-{plain(amount)}" }
 }

@@ -1,0 +1,59 @@
+// A CSV of everyone's share of each bill, and of where that leaves them.
+import ./money { Pence }
+import ./party { Bill, Party }
+
+const headings: List<Text> = ["what", "amount", "paid by"]
+
+// A bill or a total, with a figure for each person. A total has no payer.
+data Row { what: Text, amount: Int, payer: Text = "", figures: List<Int?> }
+
+pub fn write(party: Party) -> Text {
+  var text = line(headings + party.names)
+  for row in rows_for(party) { text.add(line(row.cells())) }
+
+  text
+}
+
+fn rows_for(party: Party) -> List<Row> {
+  bills = party.bills.map(bill => bill_row(bill, party.names))
+  people = party.names.size
+  had = List.filled_by(people, person => bills.sum(row => row.figures[person] else 0))
+  paid = List.filled_by(people, person => Int(party.paid(person)))
+  bills + [total_row("Had", had), total_row("Paid", paid), total_row("Balance", party.balances())]
+}
+
+fn bill_row(bill: Bill, names: [Text]) -> Row {
+  var figures = List<Int?>.filled(names.size, none)
+  for share in bill.shares {
+    figures[share.person] = (figures[share.person] else 0) + share.amount
+  }
+
+  Row { what: bill.what, amount: bill.amount, payer: names[bill.payer], figures }
+}
+
+fn total_row(what: Str, totals: [Int]) -> Row {
+  Row { what, amount: totals.sum(), figures: totals.map(total => some(total)) }
+}
+
+fn Row.cells(self) -> List<Text> {
+  [@what, money.plain(@amount), @payer]
+    + @figures.map(figure => figure.map(pence => money.plain(pence)) else "")
+}
+
+// The csv library would also quote a cell that starts with a byte-order mark. No name or
+// description holds a line break.
+fn line(cells: [Text]) -> Text { cells.map(cell => quoted(as_drawn(cell))).join(",") + "\n" }
+
+fn quoted(cell: Str) -> Text {
+  if cell.has(',') or cell.has('"') { "\"{cell.replace("\"", "\"\"")}\"" } else { cell }
+}
+
+// An SVG can't hold these characters, so the picture shows U+FFFD in their place.
+fn as_drawn(text: Str) -> Text {
+  var drawn = ""
+  for char in text.chars {
+    drawn.push_char(if char < ' ' or char is '\u{fffe}' | '\u{ffff}' { '\u{fffd}' } else { char })
+  }
+
+  drawn
+}
