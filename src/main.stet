@@ -63,21 +63,23 @@ fn list_repayments(party: Party, repayments: [Repayment]) {
 }
 
 // This goes by what's in the file and not by its name, since the expenses may come down a pipe.
-fn holds_other_data(path: Path) -> Bool {
+fn holds_other_data(path: Path, options: Options) -> Bool {
   if io.stat(path)?.kind != :file { return false }
   start = io.reader(path).next() else return false
-  not start.starts_with("<svg") and not start.starts_with("<?xml")
+  if start.starts_with("<svg") or start.starts_with("<?xml") { return false }
+  not (options.statement and statement.may_start_with(start) and statement.is_one(io.read(path)))
 }
 
 fn refuse_to_lose_data(out: Path, options: Options) {
-  would_lose = holds_other_data(out) catch e {
+  would_lose = holds_other_data(out, options) catch e {
     fail Failure { exit_code: 3, message: "{options.product()} wasn't written: {e}" }
   }
 
   if would_lose {
+    replaceable = if options.statement { "a statement or an SVG" } else { "an SVG" }
     fail Failure {
       exit_code: 2,
-      message: "{options.product()} would overwrite a file that isn't an SVG",
+      message: "{options.product()} would overwrite a file that isn't {replaceable}",
     }
   }
 }

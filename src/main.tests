@@ -417,3 +417,55 @@ test "a mistake leaves no statement, and a failed save is reported" with scenari
     expect unsaved.stderr.starts_with("underground: the statement wasn't written: ")
   })
 }
+
+test "a late receipt's statement replaces the earlier one, though it has other people"
+    with scenarios {
+  late = villa + "Taxi,£20,Cy,Cy; Dev\n"
+  with_tool(() => {
+    scenarios.write_file(
+      "owed.csv",
+      each(
+        villa_statement,
+        run_command("--statement --seed 7").stdout,
+        run_command("- --statement", input: header + "Tea,3,Ann,Bob\n".repeat(400)).stdout,
+        run_command("picnic.csv").stdout,
+        "",
+      ),
+    )
+    expect run_command("- --statement -o owed.csv", input: late) == CommandResult {
+      stderr: "Bob pays Ann £700.00\nCy pays Ann £290.00\nDev pays Ann £10.00\n",
+    }
+
+    expect scenarios.read_file("owed.csv") == run_command("- --statement", input: late).stdout
+  })
+}
+
+test "no sheet is lost to a statement, whatever is in it and wherever the party comes from" (
+  rest: List<u8>,
+) with scenarios {
+  sheet = concat([each(picnic, "\u{feff}{header}", "what,amount,paid by,Ann,Bob\n"), rest])
+  source = each("trip.csv", "-", "picnic.csv", "--seed 7")
+  with_tool(() => {
+    scenarios.write_file("trip.csv", sheet)
+    expect run_command("{source} --statement -o trip.csv", input: sheet) == CommandResult {
+      exit_code: 2,
+      stderr: "underground: the statement would overwrite a file that isn't a statement or an SVG\n",
+    }
+
+    expect scenarios.read_file_bytes("trip.csv") == sheet
+  })
+}
+
+test "an earlier statement isn't lost to a picture, or to a mistake" with scenarios {
+  (arguments, exit_code, message) = each(
+    ("picnic.csv", u8(2), "the picture would overwrite a file that isn't an SVG"),
+    ("- --statement", 1, "line 2: 'lots' isn't an amount such as 12.50"),
+    ("owed.csv --statement", 1, "line 1: the header needs exactly one 'shared by' column"),
+  )
+  with_tool(() => {
+    scenarios.write_file("owed.csv", villa_statement)
+    expect run_command("{arguments} -o owed.csv", input: header + "Tea,lots,Ann,Bob")
+      == CommandResult { exit_code, stderr: "underground: {message}\n" }
+    expect scenarios.read_file("owed.csv") == villa_statement
+  })
+}

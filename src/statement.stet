@@ -1,4 +1,5 @@
 // A CSV of everyone's share of each bill, and of where that leaves them.
+import csv
 import ./money { Pence }
 import ./party { Bill, Party }
 
@@ -57,3 +58,29 @@ fn as_drawn(text: Str) -> Text {
 
   drawn
 }
+
+// Whether a file that starts like this is worth reading to its end, to see if it's a statement.
+pub fn may_start_with(start: [u8]) -> Bool {
+  (start.strip_prefix("\u{feff}") else start).starts_with(headings.join(","))
+}
+
+// Whether a file is a statement, for any people and bills. Its header can't tell, since expenses
+// start the same way, and someone may be called Sharers. But every expense has a payer.
+pub fn is_one(file: [u8]) -> Bool {
+  text = file.utf8() else return false
+  table = csv.rows(text, ',') catch _ { return false }
+  if table.size < 5 { return false }
+  (header, rows) = (table[0], table[1..])
+  header.size > headings.size
+    and header[..headings.size] == headings
+    and rows.all(row => row.size == header.size and has_figures(row))
+    and rows.last_items(3).map(row => row[0]) == ["Had", "Paid", "Balance"]
+    and rows.last_items(3).all(row => row[2].is_empty())
+}
+
+// A spreadsheet may have saved 700.00 as 700.
+fn has_figures(cells: [Text]) -> Bool {
+  is_figure(cells[1]) and cells[headings.size..].all(cell => cell.is_empty() or is_figure(cell))
+}
+
+fn is_figure(cell: Str) -> Bool { money.parse(cell.trim_prefix("-")) is some((_, :unmarked)) }
