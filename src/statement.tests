@@ -1,5 +1,9 @@
+import markup
 import ./expenses
-import ./parties { Purchases, party_named }
+import ./invent
+import ./parties { Headcount, Purchases, party_named }
+import ./picture
+import ./settle
 
 const header = "what,amount,paid by,shared by\n"
 
@@ -40,6 +44,77 @@ test "the largest amount is exact" {
     "Paid,{moon},,{moon},0.00",
     "Balance,0.00,,{moon},-{moon}",
   ]
+}
+
+// Reads a cell such as "-12.50". An empty one counts as nothing.
+fn pence_in(cell: Str) -> Int {
+  if cell.is_empty() { return 0 }
+  expect cell.cut('.').1?.size == 2
+  cell.replace(".", "").to_int() else panic("a figure is a number")
+}
+
+// What hovering over each thread would show, without the marks for thousands.
+fn thread_tooltips(svg: Str) -> List<Text> {
+  svg.split_text("<title>")
+    .map(rest => rest.cut_text("</title>").0.replace(",", ""))
+    .filter(tooltip => tooltip.contains(": "))
+}
+
+// Reads the finished statement back, and holds it to the finished picture and the repayments.
+fn expect_true_statement(party: Party) {
+  table = csv.rows(write(party), ',')
+  expect table[0] == ["what", "amount", "paid by"] + party.names
+  expect table.all(row => row.size == table[0].size)
+  (names, bills) = (table[0][3..], table[1..table.size - 3])
+  expect bills.map(row => row[0]) == party.bills.map(bill => bill.what)
+  for row in table[1..] {
+    expect row[3..].sum(cell => pence_in(cell)) == pence_in(row[1])
+  }
+
+  var threads = List<Text>()
+  for row in bills {
+    what = row[0].replace(",", "")
+    threads.push("{what}: {row[2]} paid £{row[1]}")
+    for person, cell in row[3..] {
+      if not cell.is_empty() { threads.push("{what}: {names[person]} had £{cell}") }
+    }
+  }
+
+  repayments = settle.repayments(party)
+  expect threads.sorted() == thread_tooltips(picture.draw(party, repayments, "", 0)).sorted()
+
+  for person, name in names {
+    had = bills.sum(row => pence_in(row[3 + person]))
+    paid = bills.filter(row => row[2] == name).sum(row => pence_in(row[1]))
+    expect table.last_items(3).map(row => pence_in(row[3 + person])) == [had, paid, paid - had]
+    expect paid - had
+      == repayments.filter(each => each.to == person).sum(each => each.amount)
+        - repayments.filter(each => each.from == person).sum(each => each.amount)
+  }
+}
+
+test "any statement agrees with its picture and its repayments" (
+  people: Headcount,
+  purchases: Purchases,
+) {
+  set_time_limit(120s)
+  expect_true_statement(party_named(List.filled_by(people, person => "Jo {person}"), purchases))
+}
+
+test "an invented party's statement agrees with its picture and its repayments" {
+  expect_true_statement(invent.party(each(0..8)))
+}
+
+test "every character is spelled as it is in an SVG" {
+  for code in 0..=0x10ffff {
+    char = Char.of(u32(code)) else continue
+
+    // Tidying makes spaces of the first three, and the SVG's viewer unescapes the rest.
+    if char is '\t' | '\n' | '\r' | '&' | '<' | '>' | '"' | '\'' { continue }
+    text: Text = "{char}"
+    drawn: Html = "<title>{text}</title>"
+    expect drawn.xml() == "<title>{as_drawn(text)}</title>"
+  }
 }
 
 fn is_known(file: Str) -> Bool { may_start_with(file) and is_one(file) }
