@@ -5,7 +5,7 @@ import ./party { Party, Person, out_of_pocket }
 pub data Repayment { from: Person, to: Person, amount: Pence }
 
 // What a person hands over in these repayments, less what they're handed.
-spec fn repaid(repayments: [Repayment], person: Int) -> Int {
+pub spec fn repaid(repayments: [Repayment], person: Int) -> Int {
   repayments.sum(
     each => (if each.from == person { each.amount } else { 0 })
       - (if each.to == person { each.amount } else { 0 })

@@ -1,7 +1,8 @@
 // A CSV of everyone's share of each bill, and of where that leaves them.
 import csv
-import ./money { Pence }
-import ./party { Bill, Party }
+import ./money
+import ./party { Bill, Party, consumed }
+import ./settle { repaid }
 
 const headings: List<Text> = ["what", "amount", "paid by"]
 
@@ -16,6 +17,27 @@ pub fn write(party: Party) -> Text {
 }
 
 fn rows_for(party: Party) -> List<Row> {
+  // Each bill has a row, in order, with just that bill's shares.
+  claim result.size == party.bills.size + 3
+  claim every at, bill in party.bills { result[at].shows(bill, party.names) }
+
+  // Every row has a figure for each person, and they add up to its amount.
+  claim every row in result { row.figures.size == party.names.size and row.adds_up() }
+
+  // The totals are what each person had, what they paid, and the difference.
+  claim every person in 0..party.names.size {
+    had = party.bills.sum(bill => consumed(bill.shares, person))
+    paid = party.bills.sum(bill => if bill.payer == person { bill.amount } else { 0 })
+    result[result.size - 3].gives("Had", person, had)
+      and result[result.size - 2].gives("Paid", person, paid)
+      and result[result.size - 1].gives("Balance", person, paid - had)
+  }
+
+  // Each balance is just what the repayments square.
+  claim every person in 0..party.names.size {
+    result[result.size - 1].gives("Balance", person, -repaid(settle.repayments(party), person))
+  }
+
   bills = party.bills.map(bill => bill_row(bill, party.names))
   people = party.names.size
   had = List.filled_by(people, person => bills.sum(row => row.figures[person] else 0))
@@ -24,8 +46,12 @@ fn rows_for(party: Party) -> List<Row> {
 }
 
 fn bill_row(bill: Bill, names: [Text]) -> Row {
+  claim result.shows(bill, names) and result.adds_up()
+
   var figures = List<Int?>.filled(names.size, none)
-  for share in bill.shares {
+  for done, share in bill.shares {
+    invariant figures.sum(figure => figure else 0) == bill.shares[..done].sum(each => each.amount)
+
     figures[share.person] = (figures[share.person] else 0) + share.amount
   }
 
@@ -34,6 +60,25 @@ fn bill_row(bill: Bill, names: [Text]) -> Row {
 
 fn total_row(what: Str, totals: [Int]) -> Row {
   Row { what, amount: totals.sum(), figures: totals.map(total => some(total)) }
+}
+
+// A figure is missing just when that person has no share.
+spec fn Row.shows(self, bill: Bill, names: [Text]) -> Bool {
+  @what == bill.what
+    and @amount == bill.amount
+    and bill.payer < names.size
+    and @payer == names[bill.payer]
+    and @figures.size == names.size
+    and every person, figure in @figures {
+      (figure is none) == (bill.helpings(person) == 0)
+        and (figure else 0) == consumed(bill.shares, person)
+    }
+}
+
+spec fn Row.adds_up(self) -> Bool { @figures.sum(figure => figure else 0) == @amount }
+
+spec fn Row.gives(self, what: Str, person: Int, total: Int) -> Bool {
+  @what == what and @figures.get(person) is some(some(figure)) and figure == total
 }
 
 fn Row.cells(self) -> List<Text> {
