@@ -79,3 +79,60 @@ Each of these was seen, with exit code 0 and no warning. The documents allow the
   names, is dropped from every bill for everyone.
 - **Should the statement guard against formulas?** NOTES.md already asks this of `=1+1`. Descriptions such
   as `-5 off` and names such as `@Ann` are written as they are, too.
+
+## 2027-01-07, a second look, at 88d91df
+One more bug, which is again in reading the file. The code hasn't changed since the review above, so its
+three bugs and its questions are still open. The header is the same as there, unless it's given.
+
+### What was tried
+- 200 extreme parties, measured in Chromium: 1 to 70 people, six scripts and emoji, labels of 40 words or
+  more, long titles, bills from 0 to 10^17 pence, and `x0.01` beside `x10000`. No thread or cord crossed a
+  label or passed under another bill's truffle, and no label overlapped another or left the slate. The
+  machine had no Chinese or Thai font. Two pictures were looked at, one with Hebrew and Arabic names.
+- Hovering along every thread and cord of `examples/cottage.csv`, by asking Chromium what's at each point.
+- 40,739 different characters, each in a name and a description. Only the documented ones were refused,
+  and only spaces, control characters and direction marks were changed.
+- Odd amounts, headings, quotes and line endings, UTF-16, a file cut short, and the line that's blamed
+  after blank rows and cells of several lines.
+- 1,000 invented parties, each as a picture and a statement, and odd seeds and titles.
+- `-o` aimed at a pipe, a folder, a dangling link and a private file, which stayed private. A run that's
+  killed while it writes leaves the old picture whole, with a hidden `.saving~` file beside it.
+- Statements for 20,000 people, or 300,000 bills, were written and replaced in under 2 s. A picture of one
+  bill for 400 guests took 5 s and 1.5 GB of memory, and is 467 MB.
+
+### Bugs
+**4. Yen are added to pounds if the `currency` heading has an invisible character.** Spreadsheets often
+start a UTF-8 file with a byte-order mark, so pasting a column from a second file is enough:
+
+    printf 'what,amount,paid by,shared by\nTaxi,30,Ann,everyone\nRamen,3000,Bob,everyone\n' > trip.csv
+    printf '\xef\xbb\xbfcurrency\nGBP\nJPY\n' > column.csv
+    paste -d, trip.csv column.csv | underground - --statement
+
+- Right: exit code 1, and no statement or picture. The heading reads `currency`, and rule 10 in NOTES.md
+  says that a file whose `currency` column names two currencies is never settled. Without the mark, it's
+  refused at line 3. With a zero-width space in the `amount` heading, it's refused at line 1.
+- Seen: exit code 0, and `Ann pays Bob 1,485.00`, the very answer that the ticket in 546a822 complains of.
+  It's the same with U+200B or U+200E in the heading, and when `currency` is the first column of a file
+  that starts with two byte-order marks.
+
+### For the owner to decide
+Each of these was seen, with exit code 0. The documents allow them.
+- **Should other headings for a currency be checked?** Under `Currency code` or `Currency:`, the same two
+  bills in GBP and JPY give `Ann pays Bob 1,485.00`, with no warning.
+- **Should an invented party replace a real statement?** If the file or the `-` is forgotten, as in
+  `cat trip.csv | underground --statement -o owed.csv`, then `owed.csv` gets strangers and their fondue.
+  Standard error does say that the party is invented, and the statement can be made again.
+- **Should `-o` replace an SVG that this program didn't draw?** `-o logo.svg` replaces someone's own
+  drawing, which can't be made again. README.md only speaks of replacing an earlier picture.
+- **Should quotes or brackets around a list of names be refused?** With the curly quotes that an editor
+  puts in, `Dinner,£90,Ann,“Ann; Bob”` gives `“Ann pays Ann £45.00` and `Bob” pays Ann £45.00`.
+  `'Ann; Bob'` and `(Ann; Bob)` do likewise. `no one`, `every one`, `#REF!`, `Bob ¥40`, `Ann ＆ Bob` with
+  a wide sign, and two names with a tab between them each make a new person too. A guest list stops these.
+- **Should there be a warning for a guest whom the file never names?** Nothing catches a slip in the list
+  itself. With `--guests "Ann; Bob; Smith, Jo"` and `Villa,£300,Ann,everyone`, Smith and Jo each pay
+  £75.00, and Bob pays £75.00 in place of £100.00.
+- **Should a last row with no line ending and no sharers be refused?** A file that's cut off after
+  `Dinner,£90,Ann,` charges the dinner to everyone, with no warning.
+- **Should a cord show its amount wherever it's hovered over?** In the cottage picture, the pointer
+  reaches a cord along only 11 to 21% of its length. The sugar cubes and their glow take the rest. Each
+  cord's label does give the amount.
