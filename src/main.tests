@@ -1,6 +1,6 @@
 // These tests run the real main on a simulated machine.
 import unicode
-import server/scenarios { CommandResult, run_command }
+import server/scenarios { CommandResult, run_command, start_command }
 import ./money
 
 const header = "what,amount,paid by,shared by\n"
@@ -467,5 +467,21 @@ test "an earlier statement isn't lost to a picture, or to a mistake" with scenar
     expect run_command("{arguments} -o owed.csv", input: header + "Tea,lots,Ann,Bob")
       == CommandResult { exit_code, stderr: "underground: {message}\n" }
     expect scenarios.read_file("owed.csv") == villa_statement
+  })
+}
+
+test "expenses that are pasted through tee aren't replaced" with scenarios {
+  (option, message) = each(
+    ("", "the picture would overwrite a file that isn't an SVG"),
+    ("--statement", "the statement would overwrite a file that isn't a statement or an SVG"),
+  )
+  with_tool(() => {
+    tool = start_command("- {option} -o new.csv")
+    expect tool.wait_for_exit(1s) is none
+    tool.type_text(picnic)
+    scenarios.write_file("new.csv", picnic)
+    tool.close_input()
+    expect tool.wait_for_exit(1m) == 2 and tool.stderr() == "underground: {message}\n"
+    expect scenarios.read_file("new.csv") == picnic
   })
 }

@@ -16,3 +16,11 @@ code=0
 "$PROGRAM" - -o picnic.csv < picnic.csv 2> complaint || code=$?
 cmp picnic.csv original
 test "$code" = 2
+
+for option in '' --statement; do
+  rm -f new.csv
+  code=0
+  (sleep 1; cat picnic.csv) | tee new.csv | "$PROGRAM" - $option -o new.csv 2> complaint || code=$?
+  cmp new.csv original
+  test "$code" = 2
+done
