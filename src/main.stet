@@ -85,6 +85,16 @@ fn refuse_to_lose_data(out: Path, options: Options) {
 }
 
 fn run(options: Options) {
+  // A file is only replaced if a look at it, after all the reading, found nothing to lose.
+  claim before io.save_or_print(out, _) {
+    if out is some(path) {
+      last holds_other_data(path, _) returned false
+        and after read_party(_, _) returned _ { holds_other_data called }
+    }
+  }
+
+  claim never uses files except [files.read, io.save_or_print]
+
   guests = read_guests(options)
   if options.out is some(out) { refuse_to_lose_data(out.path(), options) }
 

@@ -485,3 +485,32 @@ test "expenses that are pasted through tee aren't replaced" with scenarios {
     expect scenarios.read_file("new.csv") == picnic
   })
 }
+
+// How much of the input the program has been sent when the sheet reaches the file.
+type Sent = Int where 0 <= it <= picnic.size
+
+test "no sheet is lost, whenever it reaches the file and whatever was there before" (
+  sent: Sent,
+  rest: List<u8>,
+) with scenarios {
+  set_time_limit(120s)
+  sheet = concat([picnic, rest])
+  (option, earlier) = each(
+    ("", none),
+    ("", some("")),
+    ("", some("<svg/>")),
+    ("--statement", none),
+    ("--statement", some(villa_statement)),
+  )
+  with_tool(() => {
+    if earlier is some(text) { scenarios.write_file("out", text) }
+    tool = start_command("- {option} -o out")
+    tool.type_bytes(picnic.bytes[..sent])
+    expect tool.wait_for_exit(1s) is none
+    scenarios.write_file("out", sheet)
+    tool.type_bytes(picnic.bytes[sent..])
+    tool.close_input()
+    expect tool.wait_for_exit(1m) == 2
+    expect scenarios.read_file_bytes("out") == sheet
+  })
+}
