@@ -16,8 +16,9 @@
 7. A file that can't be understood is refused, with its line. No bill is skipped or guessed at.
 8. Each row is one bill, with that row's amount, payer, sharers and marks, and `everyone` leaves out
    nobody but those marked `x0`.
-9. Neither the picture nor the statement ever replaces the expenses. `-o` only replaces a file that's
-   empty, one that starts with `<svg` or `<?xml`, or, with `--statement`, an earlier statement.
+9. Neither the picture nor the statement ever replaces the expenses, even if they reach that file while
+   the program is reading them. `-o` only replaces a file that's empty, one that starts with `<svg` or
+   `<?xml`, or, with `--statement`, an earlier statement.
 10. A file whose `currency` column names two currencies is never settled.
 11. With a guest list, the people who are drawn, and who share a bill for everyone, are exactly those
     on it, apart from a row's `x0`. Nobody else pays or is paid.

@@ -70,8 +70,9 @@ fn holds_other_data(path: Path, options: Options) -> Bool {
   not (options.statement and statement.may_start_with(start) and statement.is_one(io.read(path)))
 }
 
-fn refuse_to_lose_data(out: Path, options: Options) {
-  would_lose = holds_other_data(out, options) catch e {
+fn refuse_to_lose_data(options: Options) {
+  out = options.out else return
+  would_lose = holds_other_data(out.path(), options) catch e {
     fail Failure { exit_code: 3, message: "{options.product()} wasn't written: {e}" }
   }
 
@@ -96,7 +97,7 @@ fn run(options: Options) {
   claim never uses files except [files.read, io.save_or_print]
 
   guests = read_guests(options)
-  if options.out is some(out) { refuse_to_lose_data(out.path(), options) }
+  refuse_to_lose_data(options)
 
   // A file always gives the same picture, but each invented party is a new one.
   seed = options.seed else if options.file is none { Random.below(1_000_000) } else { 0 }
@@ -108,6 +109,8 @@ fn run(options: Options) {
     picture.draw(party, repayments, options.title, seed)
   }
 
+  // The expenses may have reached the file since the first look, as they do through `tee`.
+  refuse_to_lose_data(options)
   io.save_or_print(options.out?.path(), add => add(text)) catch e {
     fail Failure { exit_code: 3, message: "{options.product()} wasn't written: {e}" }
   }
