@@ -514,3 +514,47 @@ test "no sheet is lost, whenever it reaches the file and whatever was there befo
     expect scenarios.read_file_bytes("out") == sheet
   })
 }
+
+// The file is refused with this message, and no picture or statement is printed or saved.
+fn expect_refused(sheet: Str, message: Str) {
+  for options in ["", "-o out", "--statement", "--statement -o out"] {
+    expect run_command("- {options}", input: sheet)
+      == CommandResult { exit_code: 1, stderr: "underground: {message}\n" }
+    expect scenarios.read_file("out") is none
+  }
+}
+
+test "sharers who are typed one to a cell aren't dropped" with scenarios {
+  with_tool(
+    () => expect_refused(
+      "what,amount,paid by,shared by,,\nTea,3,Bob,Ann, ,\nDinner,90,Ann,Ann,Bob,Cy\n",
+      "line 3: there's no heading over 'Bob', 'Cy'; put sharers in one cell, or give the column a heading",
+    )
+  )
+}
+
+test "row numbers, notes and cells of several lines are read" with scenarios {
+  sheet = """
+    ,what,amount,paid by,shared by,note,
+    1,Dinner,£90,Ann,"Ann
+    Mary-Jo
+    Bob (Jr)","cash,
+    with a tip",
+    2,Tea,£3,Mary-Jo,Ann,", she says",\u{20}
+
+    """
+  with_tool(() => {
+    expect run_command("- --statement", input: sheet) == CommandResult {
+      stdout: """
+        what,amount,paid by,Ann,Mary-Jo,Bob (Jr)
+        Dinner,90.00,Ann,30.00,30.00,30.00
+        Tea,3.00,Mary-Jo,3.00,,
+        Had,93.00,,33.00,30.00,30.00
+        Paid,93.00,,90.00,3.00,0.00
+        Balance,0.00,,57.00,-27.00,-30.00
+
+        """,
+      stderr: "Bob (Jr) pays Ann £30.00\nMary-Jo pays Ann £27.00\n",
+    }
+  })
+}
