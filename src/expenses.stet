@@ -63,6 +63,13 @@ pub fn read(text: Str, guests: Guests = Guests.new()) -> Party {
     }
   }
 
+  // Nothing is passed over for want of a heading, unless it comes before the first.
+  claim if succeeds {
+    if csv.rows(text, separator_of(text)) returns table {
+      filled_rows(table).size > 0 and is_all_headed(filled_rows(table)[0], filled_rows(table)[1..])
+    }
+  }
+
   records = records_in(text, separator_of(text)) catch e { fail malformed(e) }
   header = records.first() else fail lacks(Column.what, 1)
   columns = Columns.find(header.cells) catch Column(column) { fail lacks(column, header.line) }

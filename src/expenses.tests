@@ -590,3 +590,42 @@ test "a guest's usual portions apply wherever a row gives them no mark" {
     == ["Ann 200", "Kit 100", "The Smiths 100"]
   expect charges("Wine,2,Ann,Kit x3\nTea,3,Ann,Ann; Kit", guests) == ["Ann 200", "Kit 100"]
 }
+
+// A column that's put among the usual four, with something or nothing in each of two rows.
+data Spare { before: u8, has_heading: Bool, spaces: Choice, is_filled: [Bool; 2] }
+type Spares = List<Spare> where it.size <= 4
+
+test "text with no heading is refused and shown, unless it's before the first heading" (
+  spares: Spares,
+) {
+  mark = each(",", ";", "\t", "|")
+  plain: List<Text> = ["what,amount,paid by,shared by", "Tea,3,Ann,Bob", "Wine,9,Bob,"]
+  var table = plain.map(row => row.split(',').map(cell => "{cell}"))
+  for number, spare in spares {
+    (at, blank) = (Int(spare.before) % (table[0].size + 1), ["", " ", "\u{a0} "][spare.spaces])
+    table[0].insert(at, if spare.has_heading { "note" } else { blank })
+    for row, is_filled in spare.is_filled {
+      table[row + 1].insert(at, if is_filled { "{blank}Cy {number}" } else { blank })
+    }
+  }
+
+  text = table.map(cells => cells.join(mark)).join("\n")
+  for row in 1..3 {
+    var strays = List<Text>(), has_begun = false
+    for at, heading in table[0] {
+      cell = unicode.trim(table[row][at])
+      if unicode.trim(heading) != "" {
+        has_begun = true
+      } else if has_begun and cell != "" {
+        strays.push("'{cell}'")
+      }
+    }
+
+    if not strays.is_empty() {
+      expect problem(text).starts_with("{row + 1}: there's no heading over {strays.join(", ")};")
+      return
+    }
+  }
+
+  expect read(text) == read(plain.join("\n"))
+}

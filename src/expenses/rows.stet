@@ -11,6 +11,8 @@ table Column | headings: Str {
 
 fn Column.heading(self) -> Str { @headings.cut('|').0 }
 
+fn is_heading(cell: Str) -> Bool { cell.chars.any(char => not char.is_space()) }
+
 fn heading_key(heading: Str) -> Text { tidy(heading.replace("_", " ")).lower_ascii() }
 
 fn Column.is_headed(self, heading: Str) -> Bool { @headings.split('|').has(heading_key(heading)) }

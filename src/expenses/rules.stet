@@ -137,6 +137,20 @@ spec fn may_be_added(a: Str, b: Str) -> Bool {
   first == second or first.is_empty() or second.is_empty()
 }
 
+// From the first heading on, each cell has a heading or holds nothing but spaces.
+spec fn is_all_headed(header: [Text], table: [List<Text>]) -> Bool {
+  opaque
+  every cells in table { has_headings(header, cells) }
+}
+
+spec fn has_headings(header: [Text], cells: [Text]) -> Bool {
+  cells.size == header.size and every at, heading in header {
+    if not is_heading(heading) and any earlier in 0..at { is_heading(header[earlier]) } {
+      has_nothing(cells[at..at + 1])
+    }
+  }
+}
+
 // Whether the whole text is well-formed CSV, which is just when `csv.rows` succeeds.
 spec fn is_csv(text: Str, separator: csv.Separator) -> Bool {
   csv.is_table(csv.without_bom(text, true), separator, Size.largest())
