@@ -13,7 +13,8 @@
    Arrows point the way that the money goes.
 5. No thread or cord crosses a label, the title or the key.
 6. Someone who spent more never wears a smaller crown.
-7. A file that can't be understood is refused, with its line. No bill is skipped or guessed at.
+7. A file that can't be understood is refused, with the line where the row starts. No bill is skipped or
+   guessed at, and no text is dropped for having a blank heading, unless it's before the first heading.
 8. Each row is one bill, with that row's amount, payer, sharers and marks, and `everyone` leaves out
    nobody but those marked `x0`.
 9. Neither the picture nor the statement ever replaces the expenses, even if they reach that file while

@@ -86,6 +86,7 @@ fn read_bills(records: [Record], columns: Columns, header: [Text], guests: Guest
   }
 
   claim if succeeds { is_in_one_currency(header, cells_of(records)) }
+  claim if succeeds { is_all_headed(header, cells_of(records)) }
 
   var tally = Tally { guests }, currencies = currency_columns(header)
   spec found = currencies
@@ -103,6 +104,7 @@ fn read_bills(records: [Record], columns: Columns, header: [Text], guests: Guest
       fail malformed(csv.ParseError { line: record.line, kind: :wrong_cell_count })
     }
 
+    record.check_headings(header)
     for edit column in currencies { column.check(record) }
 
     row = columns.read(record.cells)

@@ -61,6 +61,29 @@ fn Columns.find(header: [Text]) -> Columns {
   }
 }
 
+// Sharers who are typed one to a cell land under blank headings. Columns before the first heading
+// may hold anything, such as row numbers.
+fn Record.check_headings(self, header: [Text]) {
+  require @cells.size == header.size
+  claim if succeeds { has_headings(header, @cells) }
+
+  first =
+    header.find_where(heading => is_heading(heading)) else panic("the columns have been found")
+  var strays = List<Text>()
+  for at in first..header.size {
+    if not is_heading(header[at]) and not is_blank(@cells[at..at + 1]) {
+      strays.push("'{tidy(@cells[at])}'")
+    }
+  }
+
+  if not strays.is_empty() {
+    fail Problem {
+      line: @line,
+      message: "there's no heading over {strays.join(", ")}; put sharers in one cell, or give the column a heading",
+    }
+  }
+}
+
 // The cells that make a bill, as they are in the file.
 data Row { what: Text, amount: Text, payer: Text, sharers: Text }
 
