@@ -558,3 +558,22 @@ test "row numbers, notes and cells of several lines are read" with scenarios {
     }
   })
 }
+
+test "leaving someone out doesn't make a new person" with scenarios {
+  (others, name) = each(
+    ("", "everyone(except Cy)"),
+    ("", "everyone-Cy"),
+    ("", "all-but-Cy"),
+    ("everyone; ", "–Cy"),
+  )
+  with_tool(() => {
+    expect_refused(
+      header + "Tea,£3,Cy,Bob\nDinner,£90,Ann,{others}{name}\n",
+      "line 3: '{name}' isn't plainly one person; leave someone out as in 'everyone; Cy x0'",
+    )
+    expect run_command("picnic.csv --guests 'Ann; Bob; Cy; {name}'") == CommandResult {
+      exit_code: 2,
+      stderr: "underground: --guests: '{name}' isn't plainly one person\n",
+    }
+  })
+}
