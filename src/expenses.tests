@@ -629,3 +629,56 @@ test "text with no heading is refused and shown, unless it's before the first he
 
   expect read(text) == read(plain.join("\n"))
 }
+
+fn chars_with(property: Str) -> List<Char> {
+  ranges = unicode.property_ranges(property) else panic("Unicode has that property")
+  var chars = List<Char>()
+  for range in ranges.chunks(2) {
+    for code in range[0]..=range[1] {
+      chars.push(Char.of(u32(code)) else panic("it's no surrogate"))
+    }
+  }
+
+  chars
+}
+
+// Unicode's dashes, and the minuses and short lines that it files elsewhere.
+fn dashes() -> List<Char> { chars_with("Dash") + "˗⁃⁒➖⎯─━ーｰ".char_list() }
+
+// Whether it's accepted as a payer, as a sharer beside everyone, and as a guest.
+fn acceptance(name: Str) -> [Bool; 3] {
+  cell = name.replace("\"", "\"\"")
+  [
+    problem(header + "Wine,30,\"{cell}\",Host") == "accepted",
+    problem(header + "Wine,30,Host,\"everyone; {cell}\"") == "accepted",
+    read_guest_list("Host; {name}").is_closed catch _ { false },
+  ]
+}
+
+const forbidden_words = "and plus with apart but except excl excluding minus not without both nobody none everyone Everybody ALL"
+
+test "any punctuation or dash parts the words of a name as a space does" {
+  set_time_limit(120s)
+  for mark in chars_with("P") + dashes() {
+    if ";,、，；،؛".char_list().has(mark) { continue }  // These part one name from the next.
+    for word in forbidden_words.words() {
+      for name in ["{word}{mark}Cy", "Cy{mark}{word}{mark}Jo"] {
+        expect (name, acceptance(name)) == (name, [false; 3])
+      }
+    }
+
+    expect acceptance("Sandy{mark}Allan") == [not "&/%:*".char_list().has(mark); 3]
+  }
+}
+
+test "no shape of dash can come before a name's first letter or digit" {
+  before = each("", "(", "( ", "\u{200b}", "\u{3164}", "\u{2bc}", "🦊", "~")
+  name = each("Cy", " Cy x2", "50 Cent", "花子", "🦊")
+  for dash in dashes() {
+    expect (dash, acceptance("{before}{dash}{name}")) == (dash, [false; 3])
+    for first in ["J", "2", "一"] { expect acceptance("{before}{first}{dash}Cy") == [true; 3] }
+  }
+}
+
+expect acceptance("Bob (Jr)") == [true; 3] and acceptance("ルーシー") == [true; 3]
+expect acceptance("All-Stars") == [false; 3]
