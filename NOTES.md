@@ -50,9 +50,11 @@
   hyphen, and are shown as first written, less any control characters or direction marks.
 - `everybody` and `all` mean `everyone`.
 - `;`, `,`, `|` or a line break separates names, as does a Chinese, Japanese or Arabic comma or semicolon.
-- A name is refused if it has `&`, `+` or `/`, starts with `-`, or is all punctuation. So is one with
-  any of these words: and, plus, with, apart, but, except, excl, excluding, minus, not, without, both,
-  nobody, none, or a word for everyone.
+- A name is refused if it has `&`, `+` or `/`, or is all punctuation. So is one with any of these words:
+  and, plus, with, apart, but, except, excl, excluding, minus, not, without, both, nobody, none, or a
+  word for everyone. Punctuation is what Unicode calls so.
+- A dash is any of Unicode's dashes, or one of `˗ ⁃ ⁒ ➖ ⎯ ─ ━ ー ｰ`. A name with no letter or digit
+  can't have one anywhere, so `🦊-🐻` is refused.
 - If `--guests` is given twice, only the last list counts.
 - Headings match whatever their case, with `_` for a space. `item`, `description` or `bill` can stand
   for `what`; `cost` or `price` for `amount`; `payer` or `who paid` for `paid by`; and `sharers`,

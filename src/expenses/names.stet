@@ -58,13 +58,30 @@ const joining_marks = ascii_set("&+/")
 
 fn is_punctuation(char: Char) -> Bool { unicode.category(char).label.starts_with("P") }
 
+// Unicode files some dashes and minuses elsewhere, such as the one that a Japanese keyboard types.
+const other_dashes = "−⁻₋˗⁃⁒⁓➖⎯─━ーｰ"
+
+fn is_dash(char: Char) -> Bool {
+  unicode.category(char) is :dash_punctuation or other_dashes.chars.has(char)
+}
+
+fn parts_words(char: Char) -> Bool { char.is_space() or is_punctuation(char) or is_dash(char) }
+
 fn bare_words(name: Str) -> List<Text> {
-  unicode.words(name_key(name)).map(word => unicode.trim_where(word, char => is_punctuation(char)))
+  unicode.split_where(name_key(name), char => parts_words(char)).map(word => copy word)
+}
+
+// Whether a dash takes someone away, as in "-Cy" or "everyone-Cy".
+fn has_minus(name: Str) -> Bool {
+  key = name_key(name)
+  (start, rest) = unicode.split_prefix_where(key, char => not is_dash(char))
+  has_begun = start.chars.any(char => unicode.is_letter(char) or unicode.is_digit(char))
+  not rest.is_empty() and (not has_begun or means_everyone(start))
 }
 
 // Whether this is something such as "all but Cy" or "-Cy".
 fn leaves_someone_out(name: Str) -> Bool {
-  name.starts_with("-") or bare_words(name).any(word => leaving_out_words.has(word))
+  has_minus(name) or bare_words(name).any(word => leaving_out_words.has(word))
 }
 
 // Whether this is something such as "Ann & Bob", "all but Cy" or "?", and not one name.
