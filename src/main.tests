@@ -577,3 +577,16 @@ test "leaving someone out doesn't make a new person" with scenarios {
     }
   })
 }
+
+test "ditto marks don't hide a bill" with scenarios {
+  (line, sheet) = each(
+    (
+      2,
+      "what,amount,paid by,shared by,note\nLunch,£20,Ann,Ann; Bob,\"\nDinner,£50,Bob,Ann; Bob,\"\n",
+    ),
+    (3, header + "Taxi,£10,Ann,Ann; Bob\n\",£20,Ann,Ann; Bob\n\",£50,Bob,Ann; Bob\n"),
+  )
+  with_tool(() => {
+    expect_refused(sheet, "line {line}: a \" looks like a ditto mark; write out what it stands for")
+  })
+}
