@@ -682,3 +682,75 @@ test "no shape of dash can come before a name's first letter or digit" {
 
 expect acceptance("Bob (Jr)") == [true; 3] and acceptance("ルーシー") == [true; 3]
 expect acceptance("All-Stars") == [false; 3]
+
+const ditto_message = "a \" looks like a ditto mark; write out what it stands for"
+
+// Lone quotes down one column of a sheet. A bit of `rows` picks each row, and the first is the
+// header.
+data Ditto { rows: RowBits, column: u8, spaces: Choice }
+type RowBits = Int where 1 <= it <= 31
+type Dittos = List<Ditto> where 1 <= it.size <= 3
+
+test "a sheet with ditto marks is refused, wherever they are" (dittos: Dittos, first_column: u8) {
+  (mark, ending) = (each(",", ";", "\t", "|"), each("\n", "\r\n"))
+  var table = List.filled_by(5, row => {
+    cells: List<Text> = if row == 0 {
+      ["what", "amount", "paid by", "shared by", "note"]
+    } else {
+      ["Tea", "3", "Ann", "Bob", "cash"]
+    }
+
+    List.filled_by(5, at => cells[(at + Int(first_column)) % 5])
+  })
+
+  for each in dittos {
+    ditto = "\"{["", " ", "\u{a0} "][each.spaces]}"
+    for row in 0..5 {
+      if (each.rows >> row) % 2 == 1 { table[row][each.column % 5] = ditto }
+    }
+  }
+
+  expect read(table.map(cells => cells.join(mark) + ending).join("")) fails Problem(_)
+}
+
+type Piece = space | no_break_space | tab | line_feed | line_ending | comma | semicolon | word
+type Pieces = List<Piece> where it.size <= 5
+
+table spelling(piece: Piece) -> Str {
+  :space          => " "
+  :no_break_space => "\u{a0}"
+  :tab            => "\t"
+  :line_feed      => "\n"
+  :line_ending    => "\r\n"
+  :comma          => ","
+  :semicolon      => ";"
+  :word           => "cash"
+}
+
+test "a quoted cell is a ditto mark just when it has several lines and starts like one" (
+  pieces: Pieces,
+) {
+  separator = each(Piece.comma, :semicolon, :tab)
+  (mark, cell) = (spelling(separator), pieces.map(piece => spelling(piece)).join(""))
+  start =
+    pieces.first_where(piece => piece == separator or piece is not :space | :no_break_space | :tab)
+  is_ditto = cell.has('\n') and (start == separator or start is some(:line_feed | :line_ending))
+
+  // The cell ends the header, or a row that has already run over two lines.
+  (line, heading, note) = each((1, "\"{cell}\"", ""), (2, "note", "\"{cell}\""))
+  text = ["what", "amount", "paid by", "shared by", heading].join(mark)
+    + "\n"
+    + ["Tea", "3", "Ann", "\"Bob\nCy\"", note].join(mark)
+  if is_ditto {
+    expect problem(text) == "{line}: {ditto_message}"
+  } else {
+    expect read(text) == read(header + "Tea,3,Ann,Bob;Cy")
+  }
+}
+
+test "a ditto mark is reported in its turn, whatever it does to the rows after it" {
+  rows =
+    each("\",1,Ann,Bob\n".repeat(3), "Tea,1,\",Bob\nTea,1,Ann,\"\n", ",,,\"\n\"\nTea,1,Ann,Bob\n")
+  expect problem(header + rows) == "2: {ditto_message}"
+  expect problem(header + "Tea,lots,Ann,Bob\n" + rows) == "2: 'lots' isn't an amount such as 12.50"
+}
