@@ -63,6 +63,8 @@
   other, or with the signs beside the amounts.
 - Cells may be separated by commas, semicolons, tabs or bars, whichever the header uses. Rows of empty
   cells are passed over, wherever they are. Any other row needs as many cells as the header.
+- A ditto mark is refused in the header too, and in a row that's otherwise empty. For that rule, a line
+  break is a line feed or a carriage return.
 - `1.250` is refused. A bill may be 0. An amount with no sign takes the file's currency.
 - These are refused: a file with no bills, a bill with no description, one with no payer or several,
   a sharer listed twice, and a total above 2^63 - 1 pence.

@@ -72,6 +72,7 @@ pub fn read(text: Str, guests: Guests = Guests.new()) -> Party {
 
   records = records_in(text, separator_of(text)) catch e { fail malformed(e) }
   header = records.first() else fail lacks(Column.what, 1)
+  header.refuse_ditto()
   columns = Columns.find(header.cells) catch Column(column) { fail lacks(column, header.line) }
   if records.size == 1 {
     fail Problem { line: header.line, message: "no bills follow the header" }
@@ -87,6 +88,7 @@ fn read_bills(records: [Record], columns: Columns, header: [Text], guests: Guest
 
   claim if succeeds { is_in_one_currency(header, cells_of(records)) }
   claim if succeeds { is_all_headed(header, cells_of(records)) }
+  claim if succeeds { has_no_ditto(records) }
 
   var tally = Tally { guests }, currencies = currency_columns(header)
   spec found = currencies
@@ -100,6 +102,7 @@ fn read_bills(records: [Record], columns: Columns, header: [Text], guests: Guest
       every earlier in 0..done { column.allows(records[earlier].cells) }
     }
 
+    record.refuse_ditto()
     if record.cells.size != header.size {
       fail malformed(csv.ParseError { line: record.line, kind: :wrong_cell_count })
     }
