@@ -590,3 +590,33 @@ test "ditto marks don't hide a bill" with scenarios {
     expect_refused(sheet, "line {line}: a \" looks like a ditto mark; write out what it stands for")
   })
 }
+
+test "an invisible character doesn't hide the currency column" with scenarios {
+  heading = "{each("\u{feff}", "\u{200b}", "\u{200e}")}currency"
+  with_tool(() => {
+    expect_refused(
+      "what,amount,paid by,shared by,{heading}\nTaxi,30,Ann,everyone,GBP\nRamen,3000,Bob,everyone,JPY\n",
+      "line 3: this bill is in 'JPY', but an earlier one is in 'GBP'",
+    )
+  })
+}
+
+test "headings with invisible characters are read, and the statement keeps =1+1 and @Ann"
+    with scenarios {
+  sheet = "what,amo\u{200b}unt,\u{200e}paid by,shared by,\u{feff}currency\n"
+    + "=1+1,30,@Ann,@Ann; Bob,GBP\nTea,4,Bob,everyone,gbp\n"
+  with_tool(() => {
+    expect run_command("- --statement", input: sheet) == CommandResult {
+      stdout: """
+        what,amount,paid by,@Ann,Bob
+        =1+1,30.00,@Ann,15.00,15.00
+        Tea,4.00,Bob,2.00,2.00
+        Had,34.00,,17.00,17.00
+        Paid,34.00,,30.00,4.00
+        Balance,0.00,,13.00,-13.00
+
+        """,
+      stderr: "Bob pays @Ann 13.00\n",
+    }
+  })
+}
