@@ -754,3 +754,35 @@ test "a ditto mark is reported in its turn, whatever it does to the rows after i
   expect problem(header + rows) == "2: {ditto_message}"
   expect problem(header + "Tea,lots,Ann,Bob\n" + rows) == "2: 'lots' isn't an amount such as 12.50"
 }
+
+// What Unicode says to ignore, its control and format characters, and three symbols drawn as
+// nothing.
+fn unseen_chars() -> List<Char> {
+  chars = ["Default_Ignorable_Code_Point", "Cc", "Cf"].flat_map(property => chars_with(property))
+  Set.of(chars.filter(char => not char.is_space()) + ['\u{2800}', '\u{fffc}', '\u{1d159}']).keys()
+}
+
+// Only the header can show what separates these cells. The first and last columns have no heading.
+fn expect_unseen_in_header(unseen: Str, at: Size) {
+  plain = ";what;amount;paid by;shared by;currency;"
+  start = "{plain[..at]}{unseen}{plain[at..]}\n1;Taxi;30;Ann;all;GBP;\n2;Ramen;3000;Bob;all;"
+  expect read(start + "gbp;") == read(header + "Taxi,30,Ann,all\nRamen,3000,Bob,all")
+  expect problem(start + "JPY;") == "3: this bill is in 'JPY', but an earlier one is in 'GBP'"
+  expect problem(start + "GBP;Cy").starts_with("3: there's no heading over 'Cy';")
+}
+
+test "no invisible character makes a difference to a heading" {
+  set_time_limit(120s)
+  for char in unseen_chars() {
+    for at in [0, 12, 35, 40] { expect_unseen_in_header("{char}", at) }
+  }
+}
+
+test "invisible characters make no difference anywhere in the header" {
+  expect_unseen_in_header(each(invisible, "\u{feff}\u{feff}", "\u{0}\u{200b}"), each(0..=40))
+}
+
+expect problem("\u{200b},,{header}1,2,Tea,3,Ann,Bob") == "accepted"
+
+expect problem("what,amount,\u{200b}amount,paid by,shared by")
+  == "1: the header needs exactly one 'amount' column"
