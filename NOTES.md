@@ -20,7 +20,8 @@
 9. Neither the picture nor the statement ever replaces the expenses, even if they reach that file while
    the program is reading them. `-o` only replaces a file that's empty, one that starts with `<svg` or
    `<?xml`, or, with `--statement`, an earlier statement.
-10. A file whose `currency` column names two currencies is never settled.
+10. A file whose `currency` column names two currencies is never settled, whatever invisible characters
+    its heading has.
 11. With a guest list, the people who are drawn, and who share a bill for everyone, are exactly those
     on it, apart from a row's `x0`. Nobody else pays or is paid.
 12. Names that differ by a letter or an accent, such as Rene and René, are different people.
@@ -59,6 +60,8 @@
 - Headings match whatever their case, with `_` for a space. `item`, `description` or `bill` can stand
   for `what`; `cost` or `price` for `amount`; `payer` or `who paid` for `paid by`; and `sharers`,
   `who shared` or `split between` for `shared by`.
+- In a heading, the invisible characters are Unicode's ignorable, control and format characters that
+  aren't spaces, and U+2800, U+FFFC and U+1D159. A heading of only those and spaces is blank, and `_` isn't.
 - If several columns are headed `currency`, each is checked by itself. They aren't compared with each
   other, or with the signs beside the amounts.
 - Cells may be separated by commas, semicolons, tabs or bars, whichever the header uses. Rows of empty
