@@ -62,6 +62,7 @@ fn is_punctuation(char: Char) -> Bool { unicode.category(char).label.starts_with
 const other_dashes = "−⁻₋˗⁃⁒⁓➖⎯─━ーｰ"
 
 fn is_dash(char: Char) -> Bool {
+  if char <= '\u{7f}' { return char == '-' }
   unicode.category(char) is :dash_punctuation or other_dashes.chars.has(char)
 }
 
@@ -73,10 +74,10 @@ fn bare_words(name: Str) -> List<Text> {
 
 // Whether a dash takes someone away, as in "-Cy" or "everyone-Cy".
 fn has_minus(name: Str) -> Bool {
-  key = name_key(name)
-  (start, rest) = unicode.split_prefix_where(key, char => not is_dash(char))
-  has_begun = start.chars.any(char => unicode.is_letter(char) or unicode.is_digit(char))
-  not rest.is_empty() and (not has_begun or means_everyone(start))
+  (start, rest) = unicode.split_prefix_where(name, char => not is_dash(char))
+  if rest.is_empty() { return false }
+  means_everyone(start)
+    or not name_key(start).chars.any(char => unicode.is_letter(char) or unicode.is_digit(char))
 }
 
 // Whether this is something such as "all but Cy" or "-Cy".
