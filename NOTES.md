@@ -1,8 +1,7 @@
 # Notes
 
 ## Open questions about the spec
-- Should the statement stop a spreadsheet from running a description such as `=1+1` as a formula? The
-  usual guard is a `'` in front, but cells are to be spelled as in the picture, so for now it doesn't.
+None.
 
 ## Rules that must always hold
 1. Making the repayments squares everybody, to the penny.
@@ -31,6 +30,8 @@
     repayments as it did before there were marks. So does an invented party.
 15. Every share in the statement is the one that the picture shows for the same file and guest list.
     Each bill's shares add up to its amount, and each balance is just what the repayments square.
+16. When a rule comes to refuse more files, one that's still accepted gives the same picture, statement
+    and repayments as before.
 
 ## Other rules that a user would notice
 - Odd pennies go to the sharers who lost the largest fraction, then to those who have had the fewest so
@@ -56,7 +57,6 @@
   word for everyone. Punctuation is what Unicode calls so.
 - A dash is any of Unicode's dashes, or one of `˗ ⁃ ⁒ ➖ ⎯ ─ ━ ー ｰ`. A name with no letter or digit
   can't have one anywhere, so `🦊-🐻` is refused.
-- If `--guests` is given twice, only the last list counts.
 - Headings match whatever their case, with `_` for a space. `item`, `description` or `bill` can stand
   for `what`; `cost` or `price` for `amount`; `payer` or `who paid` for `paid by`; and `sharers`,
   `who shared` or `split between` for `shared by`.
