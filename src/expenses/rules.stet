@@ -146,7 +146,8 @@ spec fn is_all_headed(header: [Text], table: [List<Text>]) -> Bool {
 spec fn has_headings(header: [Text], cells: [Text]) -> Bool {
   cells.size == header.size and every at, heading in header {
     if not is_heading(heading) and any earlier in 0..at { is_heading(header[earlier]) } {
-      has_nothing(cells[at..at + 1])
+      // Only a proof has a larger string.
+      cells[at].size <= Size.max_items() and every char in cells[at].chars { char.is_space() }
     }
   }
 }
