@@ -5,33 +5,27 @@ None.
 
 ## Rules that must always hold
 1. Making the repayments squares everybody, to the penny.
-2. Whatever enters a truffle leaves it: however a bill is split, its shares add up to the bill. No
-   share is more than a penny above another with equal portions.
-3. Thickness means money, on one scale for every thread and cord.
-4. Any thread can be followed by eye, from the right tree to the right truffle, in its payer's colour.
-   Arrows point the way that the money goes.
-5. No thread or cord crosses a label, the title or the key.
-6. Someone who spent more never wears a smaller crown.
-7. A file that can't be understood is refused, with the line where the row starts. No bill is skipped or
-   guessed at, and no text is dropped for having a blank heading, unless it's before the first heading.
-8. Each row is one bill, with that row's amount, payer, sharers and marks, and `everyone` leaves out
-   nobody but those marked `x0`.
-9. Neither the picture nor the statement ever replaces the expenses, even if they reach that file while
-   the program is reading them. `-o` only replaces a file that's empty, one that starts with `<svg` or
-   `<?xml`, or, with `--statement`, an earlier statement.
-10. A file whose `currency` column names two currencies is never settled, whatever invisible characters
-    its heading has.
-11. With a guest list, the people who are drawn, and who share a bill for everyone, are exactly those
-    on it, apart from a row's `x0`. Nobody else pays or is paid.
-12. Names that differ by a letter or an accent, such as Rene and René, are different people.
-13. Whoever has an exact amount is charged exactly that. Every other share is less than a penny from
-    its true proportion of the rest, and someone with `x0` is charged nothing.
-14. With no marks in the file or the guest list, a file that's accepted gives the same picture and
-    repayments as it did before there were marks. So does an invented party.
-15. Every share in the statement is the one that the picture shows for the same file and guest list.
-    Each bill's shares add up to its amount, and each balance is just what the repayments square.
-16. When a rule comes to refuse more files, one that's still accepted gives the same picture, statement
-    and repayments as before.
+2. However a bill is split, its shares add up to it, so whatever enters a truffle leaves it. Whoever has
+   an exact amount is charged exactly that, and someone with `x0` is charged nothing. Every other share
+   is less than a penny from its true proportion of the rest, and at most a penny above another with
+   equal portions.
+3. Each row is one bill, with that row's amount, payer, sharers and marks, or else the file is refused,
+   with the line where the row starts. No bill is skipped or guessed at, and no text is dropped for
+   having a blank heading, unless it's before the first heading.
+4. `everyone` leaves out nobody but those marked `x0`. With a guest list, everyone is exactly those on
+   it, and nobody else is drawn, pays or is paid.
+5. Names that differ by a letter or an accent, such as Rene and René, are different people.
+6. A file whose `currency` column names two currencies is never settled, whatever invisible characters
+   its heading has.
+7. Thickness means money, on one scale for every thread and cord.
+8. Any thread can be followed by eye, from the right tree to the right truffle, in its payer's colour.
+   Arrows point the way that the money goes. No thread or cord crosses a label, the title or the key.
+9. Someone who spent more never wears a smaller crown.
+10. Every share in the statement is the one that the picture shows for the same file and guest list, and
+    each balance is just what the repayments square.
+11. Neither the picture nor the statement ever replaces the expenses, even if they reach that file while
+    the program is reading them. `-o` only replaces a file that's empty, one that starts with `<svg` or
+    `<?xml`, or, with `--statement`, an earlier statement.
 
 ## Other rules that a user would notice
 - Odd pennies go to the sharers who lost the largest fraction, then to those who have had the fewest so
