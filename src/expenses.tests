@@ -786,3 +786,36 @@ expect problem("\u{200b},,{header}1,2,Tea,3,Ann,Bob") == "accepted"
 
 expect problem("what,amount,\u{200b}amount,paid by,shared by")
   == "1: the header needs exactly one 'amount' column"
+
+test "a phrase is a name's last mistake in a file, and its first in a guest list" {
+  (listing, name, in_file) = each(
+    ("not Cy: £4", "not Cy: £4", "'not Cy: £4' can't be a name;"),
+    ("Bob & Cy 60%", "Bob & Cy 60%", "'Bob & Cy 60%' can't be a name;"),
+    ("not Cy: £4 x2 x3", "not Cy: £4", "'not Cy: £4' has two marks"),
+    ("Bob and not Cy", "Bob and not Cy", "'Bob and not Cy' isn't plainly one person; leave"),
+  )
+  expect problem(header + "Tea,3,Ann,{listing}").starts_with("2: {in_file}")
+  expect read_guest_list("Ann; {listing}") fails BadGuestList(refusal)
+    and refusal.message == "'{name}' isn't plainly one person"
+}
+
+test "a row's mistakes are reported in order: its width, its headings, its currency, its bill" {
+  (row, message) = each(
+    ("Tea,lots,Ann,Bob,JPY,Cy,Dev", "a row has a different number of cells than the header"),
+    ("Tea,lots,Ann,Bob,JPY,Cy", "there's no heading over 'Cy';"),
+    ("Tea,lots,Ann,Bob,JPY,", "this bill is in 'JPY', but an earlier one is in 'GBP'"),
+    ("Tea,lots,Ann,Bob,GBP,", "'lots' isn't an amount such as 12.50"),
+  )
+  expect problem("what,amount,paid by,shared by,currency,\nTea,3,Ann,Bob,GBP,\n{row}")
+    .starts_with("3: {message}")
+}
+
+test "bad CSV is reported ahead of a mistake above it" {
+  expect problem(header + "Tea,lots,Ann,Bob\n\"Pizza,9,Ann,Bob") == "3: a quote isn't closed"
+}
+
+test "a ditto mark is reported after a bad header, and before a bill that nobody shares yet" {
+  dittos = "\",1,Ann,Bob\n\",1,Ann,Bob\n"
+  expect problem("what,amount\n" + dittos) == "1: the header needs exactly one 'paid by' column"
+  expect problem(header + "Wine,9,Ann,everyone; Ann x0\n" + dittos) == "3: {ditto_message}"
+}

@@ -229,6 +229,7 @@ test "a bad guest list, or one with no file, is a wrong option" with scenarios {
     ("picnic.csv --guests 'Ann; Everyone'", ": 'Everyone' isn't plainly one person"),
     ("picnic.csv --guests 'all'", ": 'all' isn't plainly one person"),
     ("picnic.csv --guests 'Ann; Bob & Cy'", ": 'Bob & Cy' isn't plainly one person"),
+    ("picnic.csv --guests 'Ann; Bob; not Cy: £4'", ": 'not Cy: £4' isn't plainly one person"),
     ("picnic.csv --guests 'Ann; 7'", ": '7' is an amount, and can't be a name"),
     (
       "picnic.csv --guests 'Ann; Bob = 4'",
@@ -617,6 +618,72 @@ test "headings with invisible characters are read, and the statement keeps =1+1 
 
         """,
       stderr: "Bob pays @Ann 13.00\n",
+    }
+  })
+}
+
+test "a seed's invented party has this statement" with scenarios {
+  with_tool(() => {
+    outcome = run_command("--seed 7 --statement")
+    expect outcome.exit_code == 0 and outcome.stderr.contains("Wren pays Gus £49.30\n")
+    expect outcome.stdout == """
+      what,amount,paid by,Gus,Teo,Zoë,Clem,Wren,Ada
+      A wheel of cheese,115.35,Gus,19.23,19.23,19.23,19.22,19.22,19.22
+      Lanterns,25.05,Wren,5.01,5.01,5.01,5.01,5.01,
+      Plum cake,25.70,Clem,,,,,12.85,12.85
+      Rowing boat,55.45,Teo,13.86,,13.87,,13.86,13.86
+      Oysters,44.25,Gus,,14.75,,14.75,14.75,
+      Crêpes,18.15,Ada,3.63,3.63,3.63,,3.63,3.63
+      Taxi home,30.20,Gus,5.03,5.03,5.03,5.04,5.03,5.04
+      Had,314.15,,46.76,47.65,46.77,44.02,74.35,54.60
+      Paid,314.15,,189.80,55.45,0.00,25.70,25.05,18.15
+      Balance,0.00,,143.04,7.80,-46.77,-18.32,-49.30,-36.45
+
+      """
+  })
+}
+
+test "tabs, other headings and other shapes of a name are read" with scenarios {
+  sheet = "Item\tCost\tWho paid\tSplit_between\nTea\t£10\tO'Neil\tO’Neil | Jo-Ann | Bob\n"
+    + "Pie\t£5\tJO–ANN\u{200b}\teverybody\n"
+  with_tool(() => {
+    expect run_command("- --statement", input: sheet) == CommandResult {
+      stdout: """
+        what,amount,paid by,O'Neil,Jo-Ann,Bob
+        Tea,10.00,O'Neil,3.34,3.33,3.33
+        Pie,5.00,Jo-Ann,1.66,1.67,1.67
+        Had,15.00,,5.00,5.00,5.00
+        Paid,15.00,,10.00,5.00,0.00
+        Balance,0.00,,5.00,0.00,-5.00
+
+        """,
+      stderr: "Bob pays O'Neil £5.00\n",
+    }
+  })
+}
+
+test "a ditto mark is reported after a mistake above it, and before bad quotes below it"
+    with scenarios {
+  start = "what,amount,paid by,shared by,note\n"
+  dittos = "Lunch,£20,Ann,Bob,\"\nDinner,£50,Bob,Ann,\"\n"
+  with_tool(() => {
+    expect_refused(
+      start + "Tea,lots,Ann,Bob,\n" + dittos,
+      "line 2: 'lots' isn't an amount such as 12.50",
+    )
+    expect_refused(
+      start + dittos + "Tea,£3,Bob,Ann,\"\n",
+      "line 2: a \" looks like a ditto mark; write out what it stands for",
+    )
+  })
+}
+
+test "a file that would be lost is reported ahead of a mistake in the expenses" with scenarios {
+  with_tool(() => {
+    scenarios.write_file("trip.csv", header + "Tea,lots,Ann,Bob\n")
+    expect run_command("trip.csv -o trip.csv") == CommandResult {
+      exit_code: 2,
+      stderr: "underground: the picture would overwrite a file that isn't an SVG\n",
     }
   })
 }
