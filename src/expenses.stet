@@ -1,5 +1,6 @@
 // Reads a CSV of expenses as a party.
-part expenses/records, expenses/rows, expenses/names, expenses/currencies
+part expenses/records, expenses/rows, expenses/currencies
+part expenses/listings, expenses/names, expenses/guest_list
 part expenses/rules, expenses/lemmas
 
 import csv

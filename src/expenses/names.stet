@@ -1,49 +1,36 @@
-// Finds the names in a cell, or in a guest list.
+// What counts as a name, in a file or in a guest list, and what's said of one that doesn't.
 part of expenses
 
-fn is_line_break(char: Char) -> Bool { char is '\n'..='\r' | '\u{85}' | '\u{2028}' | '\u{2029}' }
+// The ways in which some text can fail to be one person's name.
+type Flaw =
+  | amount     // "250.00", which lands among the names if an amount has a comma and no quotes
+  | share      // "Bob 60%" or "Bob £4"
+  | exclusion  // "all but Cy" or "-Cy"
+  | phrase     // "Ann & Bob", "both" or "?"
 
-// Chinese, Japanese and Arabic have commas and semicolons of their own.
-fn separates_names(char: Char) -> Bool {
-  is_line_break(char) or char is ';' | ',' | '|' | '、' | '，' | '；' | '\u{60c}' | '\u{61b}'
-}
+// This is the rule on names: one with no flaws can be a person's. They're listed in the order that
+// a file reports them.
+fn flaws_in(name: Str) -> List<Flaw> {
+  claim result.has(:amount) == (money.parse(name_key(name)) is not none)
+  claim if result.has(:amount) { result[0] == :amount }
 
-// Drops whatever could steer a terminal, or turn around the words that follow the name.
-fn printable(name: Str) -> Text {
-  unicode.split_where(name, char => char.is_unsafe_to_print() and not char.is_space()).join("")
-}
+  key = name_key(name)
+  words = unicode.split_where(key, char => parts_words(char))
+  var flaws = List<Flaw>()
+  if money.parse(key) is not none { flaws.push(:amount) }
+  if name.chars.any(char => char is '%' | ':' | '£' | '$' | '€') { flaws.push(:share) }
+  if has_minus(name) or words.any(word => leaving_out_words.has(word)) { flaws.push(:exclusion) }
 
-// One item of a list such as "Ann; Bob x2". Its name is only empty if it has a mark.
-data Listing { name: Text, mark: Mark? }
-
-fn listings_in(cell: Str) -> List<Listing> {
-  var listings = List<Listing>()
-  for run in unicode.split_where(cell, char => char != ',' and separates_names(char)) {
-    var is_after_digit = false
-    for piece in printable(run).split(',') {
-      seen = visible(piece)
-
-      // After a mark, a comma between two digits belongs to the number.
-      if is_after_digit
-          and is_digit(seen.bytes.first())
-          and edit listings.last() is some(last)
-          and edit last.mark is some(mark) {
-        mark.number.add(",{tidy(seen)}")
-      } else {
-        (name, mark) = cut_mark(piece)
-        listings.push(Listing { name: tidy(name), mark })
-      }
-
-      is_after_digit = is_digit(seen.bytes.last())
-    }
+  // Taken for a person, a phrase would get a share of every bill for everyone. Nor can it be split,
+  // since "Ann & Bob" may be two people, or a couple with one share.
+  if name.find_in(joining_signs) is not none
+      or words.all(word => word.is_empty())
+      or words.any(word => means_everyone(word) or phrase_words.has(word)) {
+    flaws.push(:phrase)
   }
 
-  listings.filter(each => each.mark is not none or not name_key(each.name).is_empty())
+  flaws
 }
-
-fn is_digit(byte: u8?) -> Bool { byte is some('0'..='9') }
-
-fn names_in(cell: Str) -> List<Text> { listings_in(cell).map(each => each.name) }
 
 fn means_everyone(name: Str) -> Bool { name_key(name) is "everyone" | "everybody" | "all" }
 
@@ -54,7 +41,7 @@ const leaving_out_words: List<Text> = [
   "apart", "but", "except", "excl", "excluding", "minus", "not", "without",
 ]
 
-const joining_marks = ascii_set("&+/")
+const joining_signs = ascii_set("&+/")
 
 fn is_punctuation(char: Char) -> Bool { unicode.category(char).label.starts_with("P") }
 
@@ -68,10 +55,6 @@ fn is_dash(char: Char) -> Bool {
 
 fn parts_words(char: Char) -> Bool { char.is_space() or is_punctuation(char) or is_dash(char) }
 
-fn bare_words(name: Str) -> List<Text> {
-  unicode.split_where(name_key(name), char => parts_words(char)).map(word => copy word)
-}
-
 // Whether a dash takes someone away, as in "-Cy" or "everyone-Cy".
 fn has_minus(name: Str) -> Bool {
   (start, rest) = unicode.split_prefix_where(name, char => not is_dash(char))
@@ -80,39 +63,40 @@ fn has_minus(name: Str) -> Bool {
     or not name_key(start).chars.any(char => unicode.is_letter(char) or unicode.is_digit(char))
 }
 
-// Whether this is something such as "all but Cy" or "-Cy".
-fn leaves_someone_out(name: Str) -> Bool {
-  has_minus(name) or bare_words(name).any(word => leaving_out_words.has(word))
+fn Flaw.objection_to(self, name: Str) -> Text {
+  match self {
+    :amount => "'{name}' is an amount, and can't be a name"
+    :share => "'{name}' can't be a name; write portions as in 'Bob x2', or an exact amount as in 'Bob = £40'"
+    :exclusion => "'{name}' isn't plainly one person; leave someone out as in 'everyone; Cy x0'"
+    :phrase =>
+      "'{name}' isn't plainly one person; name one payer, and list sharers as in 'Ann; Bob'"
+  }
 }
 
-// Whether this is something such as "Ann & Bob", "all but Cy" or "?", and not one name.
-fn is_phrase(name: Str) -> Bool {
-  words = bare_words(name)
-  name.find_in(joining_marks) is not none
-    or leaves_someone_out(name)
-    or words.all(word => word.is_empty())
-    or words.any(word => means_everyone(word) or phrase_words.has(word))
+// In a file, a bad mark is reported first, and then the name's first flaw.
+fn Listing.objection_in_file(self) -> Text? {
+  claim if result is none { money.parse(name_key(@name)) is none }
+
+  if @objection_to_mark() is some(message) { return message }
+  flaw = try flaws_in(@name).first()
+
+  // A word for everyone isn't one person, but a row may use it.
+  if flaw is :phrase and means_everyone(@name) { return none }
+  flaw.objection_to(@name)
 }
 
-// Says why a name can't be a person's, if it can't.
-fn objection_to(name: Str) -> Text? {
-  claim if result is none { money.parse(name_key(name)) is none }
-
-  // An amount lands among the names if it has a comma and no quotes.
-  if money.parse(name_key(name)) is not none { return "'{name}' is an amount, and can't be a name" }
-
-  if name.chars.any(char => char is '%' | ':' | '£' | '$' | '€') {
-    return "'{name}' can't be a name; write portions as in 'Bob x2', or an exact amount as in 'Bob = £40'"
+// In a guest list, a phrase or an exclusion is reported first, and without the advice on how to
+// write a row. Then come a bad mark, any other flaw, and a mark that only a row may have.
+fn Listing.objection_as_guest(self) -> Text? {
+  flaws = flaws_in(@name)
+  if @has_name() and flaws.any(flaw => flaw is :exclusion | :phrase) {
+    return "'{@name}' isn't plainly one person"
   }
 
-  if leaves_someone_out(name) {
-    return "'{name}' isn't plainly one person; leave someone out as in 'everyone; Cy x0'"
-  }
-
-  // Taken for a person, a phrase would get a share of every bill for everyone. Nor can it be split,
-  // since "Ann & Bob" may be two people, or a couple with one share.
-  if not means_everyone(name) and is_phrase(name) {
-    return "'{name}' isn't plainly one person; name one payer, and list sharers as in 'Ann; Bob'"
+  if @objection_to_mark() is some(message) { return message }
+  if flaws.first() is some(flaw) { return flaw.objection_to(@name) }
+  if @mark?.stake() is some(:exact(_) | :portions(0)) {
+    return "'{@name}' can only have portions above 0 here, as in 'Kit x0.5'"
   }
 
   none
@@ -121,7 +105,7 @@ fn objection_to(name: Str) -> Text? {
 // Says why a listing's mark can't stand, if it has one that can't.
 fn Listing.objection_to_mark(self) -> Text? {
   mark = try @mark
-  if name_key(@name).is_empty() { return "a mark needs a name before it, as in 'Bob x2'" }
+  if not @has_name() { return "a mark needs a name before it, as in 'Bob x2'" }
   if means_everyone(@name) {
     return "'{@name}' can't have a mark; write 'everyone; Bob x2'"
   }
@@ -136,55 +120,6 @@ fn check_names(cell: Str, line: Int) {
   claim if succeeds { has_no_amount(cell) }
 
   for listing in listings_in(cell) {
-    if (listing.objection_to_mark() else objection_to(listing.name)) is some(message) {
-      fail Problem { line, message }
-    }
+    if listing.objection_in_file() is some(message) { fail Problem { line, message } }
   }
-}
-
-pub data BadGuestList { message: Text }
-
-// Reads a list such as "Ann; Chloé; The Smiths x2".
-pub fn read_guest_list(text: Str) -> Guests {
-  // The guests are those on the list, in its order and as it spells them.
-  claim if succeeds { result.is_closed and result.names == names_in(text) }
-
-  // Each has the portions that it gives them, or else one, and never none.
-  claim if succeeds {
-    every person, listing in listings_in(text) { listing.is_usually(result.usual_stake(person)) }
-  }
-
-  listings = listings_in(text)
-  if listings.is_empty() { fail BadGuestList { message: "the list has no names" } }
-  var guests = Guests.new()
-  for at, listing in listings {
-    invariant guests.names == names_in(text)[..at] and not guests.is_closed
-    invariant every person in 0..at { listings[person].is_usually(guests.usual_stake(person)) }
-    invariant every person, _ in guests.usual_portions { person < at }
-
-    if listing.objection_as_guest() is some(message) { fail BadGuestList { message } }
-    if guests.named(listing.name) != at {
-      fail BadGuestList { message: "'{listing.name}' is on the list twice" }
-    }
-
-    if listing.mark?.stake() is some(:portions(portions)) {
-      guests.set_usual_portions(at, portions)
-    }
-  }
-
-  guests.close()
-  guests
-}
-
-fn Listing.objection_as_guest(self) -> Text? {
-  if not name_key(@name).is_empty() and is_phrase(@name) {
-    return "'{@name}' isn't plainly one person"
-  }
-
-  if (@objection_to_mark() else objection_to(@name)) is some(message) { return message }
-  if @mark?.stake() is some(:exact(_) | :portions(0)) {
-    return "'{@name}' can only have portions above 0 here, as in 'Kit x0.5'"
-  }
-
-  none
 }
