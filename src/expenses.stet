@@ -5,9 +5,10 @@ part expenses/rules, expenses/lemmas
 
 import csv
 import unicode
+import ./cleaning { is_dash_in_phrase, tidy }
 import ./division { Misfit, Sharer, Stake, misfit, one_portion }
 import ./guests { Guests, are_different, is_same_name, name_key }
-import ./marks { Mark, cut_mark, visible }
+import ./marks { Mark, cut_mark }
 import ./money { Comma, Currency, Pence }
 import ./party { Bill, Party, Person }
 

@@ -1,5 +1,6 @@
 // The people that a file or a guest list names, each of them once, however their name was typed.
 import unicode
+import ./cleaning { is_hyphen_in_name, tidy, visible_name }
 import ./division { Portions, Stake, one_portion }
 import ./party { Person }
 
@@ -8,21 +9,15 @@ fn plain_shape(char: Char) -> Char {
   // No letter is turned into another, which would merge two friends' money.
   claim result == char or result is '\'' | '-'
 
-  match char {
-    '’' | '‘' | '\u{2bc}' | '´' | '`' => '\''
-    '\u{2010}' | '\u{2011}' | '–' => '-'
-    else => char
-  }
+  if char is '’' | '‘' | '\u{2bc}' | '´' | '`' { return '\'' }
+  if is_hyphen_in_name(char) { '-' } else { char }
 }
 
 // A name without its case, its extra spaces or anything that can't be seen.
 pub fn name_key(name: Str) -> Text {
-  var visible = ""
-  for char in name.chars {
-    if not unicode.is_default_ignorable(char) { visible.push_char(plain_shape(char)) }
-  }
-
-  unicode.name_key(unicode.words(visible).join(" "))
+  var plain = ""
+  for char in visible_name(name).chars { plain.push_char(plain_shape(char)) }
+  unicode.name_key(tidy(plain))
 }
 
 pub spec fn is_same_name(a: Str, b: Str) -> Bool { name_key(a) == name_key(b) }

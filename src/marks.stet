@@ -1,5 +1,6 @@
 // The mark that may follow a name, as in "Ann x7" or "Bob = £40".
 import unicode
+import ./cleaning { is_invisible_in_name, is_minus_in_mark, tidy, visible_name }
 import ./division { Portions, Stake }
 import ./money
 
@@ -10,13 +11,10 @@ pub data Mark { is_exact: Bool, number: Text }
 pub fn cut_mark(text: Str) -> (Str, Mark?) {
   var starts_word = true
   for (at, char) in unicode.char_indices(text) {
-    if unicode.is_default_ignorable(char) { continue }
+    if is_invisible_in_name(char) { continue }
     rest = text[at + char.utf8_size()..]
     if char is '=' | '×' | '*' or (char is 'x' | 'X' and starts_word and starts_with_number(rest)) {
-      return (
-        text[..at],
-        Mark { is_exact: char == '=', number: unicode.words(visible(rest)).join(" ") },
-      )
+      return (text[..at], Mark { is_exact: char == '=', number: tidy(visible_name(rest)) })
     }
 
     starts_word = char.is_space()
@@ -25,21 +23,16 @@ pub fn cut_mark(text: Str) -> (Str, Mark?) {
   (text, none)
 }
 
-pub fn visible(text: Str) -> Text {
-  unicode.split_where(text, char => unicode.is_default_ignorable(char)).join("")
-}
-
 // A bad number counts too, so that "Bob x-1" or "Bob x½" is refused and doesn't become a person.
 fn starts_with_number(text: Str) -> Bool {
   for char in text.chars {
-    if char.is_space() or unicode.is_default_ignorable(char) { continue }
-    if not is_sign(char) and char != '.' { return unicode.category(char).label.starts_with("N") }
+    if char.is_space() or is_invisible_in_name(char) { continue }
+    if char is '+' | '.' or is_minus_in_mark(char) { continue }
+    return unicode.category(char).label.starts_with("N")
   }
 
   false
 }
-
-fn is_sign(char: Char) -> Bool { char is '+' | '−' or unicode.category(char).label == "Pd" }
 
 pub fn Mark.has_another(self) -> Bool { cut_mark(@number).1 is not none }
 

@@ -8,11 +8,6 @@ fn separates_names(char: Char) -> Bool {
   is_line_break(char) or char is ';' | ',' | '|' | '、' | '，' | '；' | '\u{60c}' | '\u{61b}'
 }
 
-// Drops whatever could steer a terminal, or turn around the words that follow the name.
-fn printable(name: Str) -> Text {
-  unicode.split_where(name, char => char.is_unsafe_to_print() and not char.is_space()).join("")
-}
-
 // One item of a list such as "Ann; Bob x2". Its name is only empty if it has a mark.
 data Listing { name: Text, mark: Mark? }
 
@@ -22,8 +17,8 @@ fn listings_in(cell: Str) -> List<Listing> {
   var listings = List<Listing>()
   for run in unicode.split_where(cell, char => char != ',' and separates_names(char)) {
     var is_after_digit = false
-    for piece in printable(run).split(',') {
-      seen = visible(piece)
+    for piece in cleaning.printable_name(run).split(',') {
+      seen = cleaning.visible_name(piece)
 
       // After a mark, a comma between two digits belongs to the number.
       if is_after_digit

@@ -45,19 +45,13 @@ const joining_signs = ascii_set("&+/")
 
 fn is_punctuation(char: Char) -> Bool { unicode.category(char).label.starts_with("P") }
 
-// Unicode files some dashes and minuses elsewhere, such as the one that a Japanese keyboard types.
-const other_dashes = "−⁻₋˗⁃⁒⁓➖⎯─━ーｰ"
-
-fn is_dash(char: Char) -> Bool {
-  if char <= '\u{7f}' { return char == '-' }
-  unicode.category(char) is :dash_punctuation or other_dashes.chars.has(char)
+fn parts_words(char: Char) -> Bool {
+  char.is_space() or is_punctuation(char) or is_dash_in_phrase(char)
 }
-
-fn parts_words(char: Char) -> Bool { char.is_space() or is_punctuation(char) or is_dash(char) }
 
 // Whether a dash takes someone away, as in "-Cy" or "everyone-Cy".
 fn has_minus(name: Str) -> Bool {
-  (start, rest) = unicode.split_prefix_where(name, char => not is_dash(char))
+  (start, rest) = unicode.split_prefix_where(name, char => not is_dash_in_phrase(char))
   if rest.is_empty() { return false }
   means_everyone(start)
     or not name_key(start).chars.any(char => unicode.is_letter(char) or unicode.is_digit(char))

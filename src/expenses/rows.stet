@@ -11,20 +11,12 @@ table Column | headings: Str {
 
 fn Column.heading(self) -> Str { @headings.cut('|').0 }
 
-// The last three are symbols that are drawn as nothing.
-fn is_invisible(char: Char) -> Bool {
-  unicode.is_default_ignorable(char)
-    or (unicode.category(char) is :control | :format and not char.is_space())
-    or char is '\u{2800}' | '\u{fffc}' | '\u{1d159}'
-}
-
 fn is_heading(cell: Str) -> Bool {
-  cell.chars.any(char => not char.is_space() and not is_invisible(char))
+  cell.chars.any(char => not char.is_space() and not cleaning.is_invisible_in_heading(char))
 }
 
 fn heading_key(heading: Str) -> Text {
-  seen = unicode.split_where(heading, char => is_invisible(char)).join("")
-  tidy(seen.replace("_", " ")).lower_ascii()
+  tidy(cleaning.visible_heading(heading).replace("_", " ")).lower_ascii()
 }
 
 fn Column.is_headed(self, heading: Str) -> Bool { @headings.split('|').has(heading_key(heading)) }
@@ -104,6 +96,3 @@ fn Columns.read(self, cells: [Text]) -> Row {
 
   Row { what: cells[@what], amount: cells[@amount], payer: cells[@payer], sharers: cells[@sharers] }
 }
-
-// Puts the text on one line, with single spaces between its words.
-fn tidy(text: Str) -> Text { unicode.words(text).join(" ") }
