@@ -72,25 +72,42 @@ pub fn read(text: Str, guests: Guests = Guests.new()) -> Party {
     }
   }
 
-  records = records_in(text, separator_of(text)) catch e { fail malformed(e) }
+  records = records_in(text, separator_of(text)) catch e {
+    fail match e {
+      csv.ParseError(error) => malformed(error)
+      DittoRow(ditto) => ditto.first_mistake(guests)
+    }
+  }
+
   header = records.first() else fail lacks(Column.what, 1)
-  header.refuse_ditto()
-  columns = Columns.find(header.cells) catch Column(column) { fail lacks(column, header.line) }
+  columns = header.find_columns()
   if records.size == 1 {
     fail Problem { line: header.line, message: "no bills follow the header" }
   }
 
-  read_bills(records[1..], columns, header.cells, guests)
+  tally = tally_rows(records[1..], columns, header.cells, guests)
+  party = tally.split_bills()
+  proof splitting_keeps_step(tally, party, rows_under(columns, cells_of(records[1..])), guests)
+  party
 }
 
-fn read_bills(records: [Record], columns: Columns, header: [Text], guests: Guests) -> Party {
-  claim if succeeds {
-    is_party_for(result, rows_under(columns, cells_of(records)), guests)
+// A ditto mark is refused in its turn, after any mistake in the rows above it.
+fn DittoRow.first_mistake(self, guests: Guests) -> Problem {
+  if @above.first() is some(header) {
+    _ = tally_rows(@above[1..], header.find_columns(), header.cells, guests) catch e { return e }
   }
 
+  Problem { line: @line, message: "a \" looks like a ditto mark; write out what it stands for" }
+}
+
+fn Record.find_columns(self) -> Columns {
+  Columns.find(@cells) catch Column(column) { fail lacks(column, @line) }
+}
+
+fn tally_rows(records: [Record], columns: Columns, header: [Text], guests: Guests) -> Tally {
+  claim if succeeds { result.is_of(rows_under(columns, cells_of(records)), guests) }
   claim if succeeds { is_in_one_currency(header, cells_of(records)) }
   claim if succeeds { is_all_headed(header, cells_of(records)) }
-  claim if succeeds { has_no_ditto(records) }
 
   var tally = Tally { guests }, currencies = currency_columns(header)
   spec found = currencies
@@ -104,7 +121,6 @@ fn read_bills(records: [Record], columns: Columns, header: [Text], guests: Guest
       every earlier in 0..done { column.allows(records[earlier].cells) }
     }
 
-    record.refuse_ditto()
     if record.cells.size != header.size {
       fail malformed(csv.ParseError { line: record.line, kind: :wrong_cell_count })
     }
@@ -118,9 +134,7 @@ fn read_bills(records: [Record], columns: Columns, header: [Text], guests: Guest
     proof adding_keeps_step(before, tally, rows[..done], row, guests)
   }
 
-  party = tally.split_bills()
-  proof splitting_keeps_step(tally, party, rows, guests)
-  party
+  tally
 }
 
 fn lacks(column: Column, line: Int) -> Problem {

@@ -91,12 +91,6 @@ spec fn CurrencyColumn.allows(self, cells: [Text]) -> Bool {
         and unicode.name_key(cells[@position]) == unicode.name_key(currency)))
 }
 
-spec fn cells_of(records: [Record]) -> [List<Text>] { records.map(record => record.cells) }
-
-spec fn has_no_ditto(records: [Record]) -> Bool {
-  every record in records { not record.has_ditto }
-}
-
 proof fn adding_keeps_step(before: Tally, after: Tally, rows: [Row], row: Row, listed: Guests) {
   require before.is_of(rows, listed), after.follows(before, row)
   claim after.is_of(rows + [row], listed)

@@ -1,13 +1,16 @@
 // Splits a file into rows of cells, and passes over those that are blank.
 part of expenses
 
-data Record { line: Size, cells: List<Text>, has_ditto: Bool = false }
+data Record { line: Size, cells: List<Text> }
 
-// This stops at a row with a ditto mark, since the quotes after it may pair up wrongly. That row is
-// kept, to be refused in its turn.
+// The first row that has a ditto mark. Nothing below it is read, since the quotes after it may pair
+// up wrongly.
+data DittoRow { line: Size, above: List<Record> }
+
+// Fails at whichever comes first, bad CSV or a DittoRow.
 fn records_in(text: Str, separator: csv.Separator) -> List<Record> {
-  claim if succeeds and has_no_ditto(result) { is_csv(text, separator) }
-  claim if succeeds and has_no_ditto(result) {
+  claim if succeeds { is_csv(text, separator) }
+  claim if succeeds {
     if csv.rows(text, separator) returns table { cells_of(result) == filled_rows(table) }
   }
 
@@ -25,8 +28,7 @@ fn records_in(text: Str, separator: csv.Separator) -> List<Record> {
     invariant cells_of(records) == filled_rows(seen)
 
     if rows.row.any(cell => is_ditto(cell, separator)) {
-      records.push(Record { line: rows.line, cells: rows.row, has_ditto: true })
-      return records
+      fail DittoRow { line: rows.line, above: records }
     }
 
     if not is_blank(rows.row) { records.push(Record { line: rows.line, cells: rows.row }) }
@@ -35,6 +37,8 @@ fn records_in(text: Str, separator: csv.Separator) -> List<Record> {
 
   records
 }
+
+spec fn cells_of(records: [Record]) -> [List<Text>] { records.map(record => record.cells) }
 
 // A lone quote opens a cell that runs on to the next one, so its text starts with whatever ended
 // the cell that was meant.
@@ -49,15 +53,6 @@ fn is_ditto(cell: Str, separator: csv.Separator) -> Bool {
 }
 
 const line_endings = ascii_set("\r\n")
-
-fn Record.refuse_ditto(self) {
-  if @has_ditto {
-    fail Problem {
-      line: @line,
-      message: "a \" looks like a ditto mark; write out what it stands for",
-    }
-  }
-}
 
 fn is_blank(cells: [Text]) -> Bool {
   claim result == has_nothing(cells)
