@@ -30,6 +30,7 @@ type Sharers = everyone | only(List<Person>)
 // What the rows have said so far.
 type Tally {
   guests: Guests,
+  currency_columns: List<CurrencyColumn>,
   currency: Currency = :unmarked,
   comma: Comma? = none,
   total: Pence = 0,
@@ -43,7 +44,9 @@ pub fn decode(bytes: [u8]) -> Str {
   fail Problem { line: line + 1, message: "the file isn't UTF-8 text" }
 }
 
-// If `guests` is a closed list, the file may name nobody else.
+// If `guests` is a closed list, the file may name nobody else. Only one mistake is reported: bad
+// CSV above any ditto mark, or else the first row that's wrong, counting the header, or else a bill
+// for everyone that can't be split.
 pub fn read(text: Str, guests: Guests = Guests.new()) -> Party {
   // A damaged file is refused, and not read as far as the damage.
   claim if succeeds { is_csv(text, separator_of(text)) }
@@ -109,32 +112,34 @@ fn tally_rows(records: [Record], columns: Columns, header: [Text], guests: Guest
   claim if succeeds { is_in_one_currency(header, cells_of(records)) }
   claim if succeeds { is_all_headed(header, cells_of(records)) }
 
-  var tally = Tally { guests }, currencies = currency_columns(header)
-  spec found = currencies
+  var tally = Tally { guests, currency_columns: currency_columns(header) }
   spec rows = rows_under(columns, cells_of(records))
   for done, record in records {
     // The tally has one entry for each row so far, and just the people that they and the list name.
     invariant tally.is_of(rows[..done], guests)
-    invariant currencies.size == found.size
-      and every at, column in currencies { column.position == found[at].position }
-    invariant every column in currencies {
-      every earlier in 0..done { column.allows(records[earlier].cells) }
-    }
+    invariant have_checked(tally.currency_columns, header, records[..done])
 
-    if record.cells.size != header.size {
-      fail malformed(csv.ParseError { line: record.line, kind: :wrong_cell_count })
-    }
-
-    record.check_headings(header)
-    for edit column in currencies { column.check(record) }
-
-    row = columns.read(record.cells)
     spec before = tally
-    tally.add(row, record.line)
-    proof adding_keeps_step(before, tally, rows[..done], row, guests)
+    tally.add_row(record, columns, header)
+    proof adding_keeps_step(before, tally, rows[..done], rows[done], guests)
   }
 
   tally
+}
+
+// What a row has to pass, in the order that its mistakes are reported.
+fn Tally.add_row(edit self, record: Record, columns: Columns, header: [Text]) {
+  claim if succeeds { has_headings(header, record.cells) }
+  claim if succeeds {
+    have_passed(old @currency_columns, @currency_columns, record)
+  }
+
+  claim if succeeds { @follows(old self, columns.row_of(record.cells)) }
+
+  record.check_width(header)
+  record.check_headings(header)
+  for edit column in @currency_columns { column.check(record) }
+  @add_bill(columns.read(record.cells), record.line)
 }
 
 fn lacks(column: Column, line: Int) -> Problem {
@@ -151,7 +156,7 @@ fn stranger(name: Str, line: Int) -> Problem {
   Problem { line, message: "'{name}' isn't on the guest list" }
 }
 
-fn Tally.add(edit self, row: Row, line: Int) {
+fn Tally.add_bill(edit self, row: Row, line: Int) {
   claim if succeeds { @follows(old self, row) }
 
   what = tidy(row.what)

@@ -40,3 +40,32 @@ fn CurrencyColumn.check(edit self, record: Record) {
     }
   }
 }
+
+// Whether a row's cell in this column is blank, or has the column's currency.
+spec fn CurrencyColumn.allows(self, cells: [Text]) -> Bool {
+  @position < cells.size
+    and (unicode.name_key(cells[@position]).is_empty()
+      or (@currency is some(currency)
+        and unicode.name_key(cells[@position]) == unicode.name_key(currency)))
+}
+
+// Whether these take in every column that's headed `currency`, and each allows all of the records.
+spec fn have_checked(columns: [CurrencyColumn], header: [Text], records: [Record]) -> Bool {
+  (every at, heading in header {
+    if heading_key(heading) returns key and key == "currency" {
+      any column in columns { column.position == at }
+    }
+  })
+    and every column in columns {
+      every record in records { column.allows(record.cells) }
+    }
+}
+
+// Whether the columns `after` are those `before`, once each has allowed one more record.
+spec fn have_passed(before: [CurrencyColumn], after: [CurrencyColumn], record: Record) -> Bool {
+  after.size == before.size and every at, column in after {
+    column.position == before[at].position
+      and (before[at].currency is none or column.currency == before[at].currency)
+      and column.allows(record.cells)
+  }
+}

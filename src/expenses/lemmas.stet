@@ -83,14 +83,6 @@ spec fn Tally.is_split_as(self, party: Party) -> Bool {
     and every at, entry in @entries { entry.is_split_as(party.bills[at], @guests) }
 }
 
-// Whether a row's cell in this column is blank, or has the column's currency.
-spec fn CurrencyColumn.allows(self, cells: [Text]) -> Bool {
-  @position < cells.size
-    and (unicode.name_key(cells[@position]).is_empty()
-      or (@currency is some(currency)
-        and unicode.name_key(cells[@position]) == unicode.name_key(currency)))
-}
-
 proof fn adding_keeps_step(before: Tally, after: Tally, rows: [Row], row: Row, listed: Guests) {
   require before.is_of(rows, listed), after.follows(before, row)
   claim after.is_of(rows + [row], listed)

@@ -65,6 +65,12 @@ fn Columns.find(header: [Text]) -> Columns {
   }
 }
 
+fn Record.check_width(self, header: [Text]) {
+  if @cells.size != header.size {
+    fail malformed(csv.ParseError { line: @line, kind: :wrong_cell_count })
+  }
+}
+
 // Sharers who are typed one to a cell land under blank headings. Columns before the first heading
 // may hold anything, such as row numbers.
 fn Record.check_headings(self, header: [Text]) {
