@@ -15,14 +15,13 @@ import ./party { Bill, Party, Person }
 pub data Problem { line: Int, message: Text }
 
 // A bill as it's written. It can't be split until the whole file has said who "everyone" is.
-// of those who have a mark
 data Entry {
   line: Int,
   what: Text,
   amount: Pence,
   payer: Person,
   sharers: Sharers,
-  stakes: Map<Person, Stake>,
+  stakes: Map<Person, Stake>,  // of those who have a mark
 }
 
 type Sharers = everyone | only(List<Person>)

@@ -28,6 +28,10 @@ fn Options.product(self) -> Str {
 
 data Failure { exit_code: u8, message: Text }
 
+fn not_written(options: Options, error: io.Error) -> Failure {
+  Failure { exit_code: 3, message: "{options.product()} wasn't written: {error}" }
+}
+
 fn read_guests(options: Options) -> Guests {
   list = options.guests else return Guests.new()
   if options.file is none {
@@ -72,9 +76,7 @@ fn holds_other_data(path: Path, options: Options) -> Bool {
 
 fn refuse_to_lose_data(options: Options) {
   out = options.out else return
-  would_lose = holds_other_data(out.path(), options) catch e {
-    fail Failure { exit_code: 3, message: "{options.product()} wasn't written: {e}" }
-  }
+  would_lose = holds_other_data(out.path(), options) catch e { fail not_written(options, e) }
 
   if would_lose {
     replaceable = if options.statement { "a statement or an SVG" } else { "an SVG" }
@@ -97,6 +99,10 @@ fn run(options: Options) {
   claim never uses files except [files.read, io.save_or_print]
 
   guests = read_guests(options)
+
+  // The second look is the one that keeps the file safe. This one reports a wrong -o at once,
+  // before anyone has typed in their expenses or waited for a picture, and ahead of any mistake in
+  // them.
   refuse_to_lose_data(options)
 
   // A file always gives the same picture, but each invented party is a new one.
@@ -111,9 +117,7 @@ fn run(options: Options) {
 
   // The expenses may have reached the file since the first look, as they do through `tee`.
   refuse_to_lose_data(options)
-  io.save_or_print(options.out?.path(), add => add(text)) catch e {
-    fail Failure { exit_code: 3, message: "{options.product()} wasn't written: {e}" }
-  }
+  io.save_or_print(options.out?.path(), add => add(text)) catch e { fail not_written(options, e) }
 
   list_repayments(party, repayments)
 }
