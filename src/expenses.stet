@@ -20,11 +20,11 @@ data Entry {
   what: Text,
   amount: Pence,
   payer: Person,
-  sharers: Sharers,
+  shared_by: SharedBy,
   stakes: Map<Person, Stake>,  // of those who have a mark
 }
 
-type Sharers = everyone | only(List<Person>)
+type SharedBy = everyone | only(List<Person>)
 
 // What the rows have said so far.
 type Tally {
@@ -174,7 +174,7 @@ fn Tally.add_bill(edit self, row: Row, line: Int) {
   payer = read_payer(edit @guests, row, line)
   sharers = read_sharers(edit @guests, row, line)
   stakes = @read_stakes(row, line)
-  entry = Entry { line, what, amount, payer, sharers, stakes }
+  entry = Entry { line, what, amount, payer, shared_by: sharers, stakes }
 
   // Until everyone is known, someone who's named later may yet take the rest.
   if misfit(amount, entry.sharers_among(@guests)) is some(reason)
@@ -253,7 +253,7 @@ fn read_payer(edit guests: Guests, row: Row, line: Int) -> Person {
   guests.named(names[0]) else fail stranger(names[0], line)
 }
 
-fn read_sharers(edit guests: Guests, row: Row, line: Int) -> Sharers {
+fn read_sharers(edit guests: Guests, row: Row, line: Int) -> SharedBy {
   claim if succeeds {
     result.are_those_in(row, guests.names) and has_all_in(guests.names, row.sharers)
   }
@@ -301,7 +301,7 @@ fn Entry.sharers_among(self, guests: Guests) -> List<Sharer> {
     result.count(each => each.person == person) == @helpings(person)
   }
 
-  people = match @sharers {
+  people = match @shared_by {
     :everyone => List.filled_by(guests.names.size, person => Person(person))
     :only(people) => people
   }

@@ -103,19 +103,20 @@ fn expect_readable(party: Party) {
   expect_no_tangles(layout)
 }
 
-fn party_of(people: Int, name: Wording, purchases: [Purchase]) -> Party {
+// Everyone has the same name, since the layout tells people apart by their place in the party.
+fn namesakes(people: Int, name: Wording, purchases: [Purchase]) -> Party {
   party_named(List.filled(people, "{name.text}"), purchases)
 }
 
 test "any party is readable" (people: Headcount, name: Wording, purchases: Purchases) {
   set_time_limit(120s)
-  expect_readable(party_of(people, name, purchases))
+  expect_readable(namesakes(people, name, purchases))
 }
 
 test "an invented party is readable" { expect_readable(invent.party(each(0..30))) }
 
 test "a cord keeps clear of a very tall label" {
-  expect_readable(party_of(7, :long, [
+  expect_readable(namesakes(7, :long, [
     Purchase { what: :unbroken, amount: 2, payer: 0, sharers: 48 },
   ]))
 }
@@ -124,7 +125,7 @@ test "the thickest cord keeps clear of its label" {
   // Each extra bill moves the cord to a different part of the sway.
   free = List.filled(each(0..24), Purchase { what: :short, amount: 0, payer: 0, sharers: 0 })
   expect_readable(
-    party_of(
+    namesakes(
       4,
       :short,
       free + [
@@ -136,7 +137,7 @@ test "the thickest cord keeps clear of its label" {
 }
 
 test "the thickest feed doesn't turn along a thread that has just crossed it" {
-  expect_readable(party_of(7, :usual, [
+  expect_readable(namesakes(7, :usual, [
     Purchase { what: :typeset, amount: 0, payer: 0, sharers: 8 },
     Purchase { what: :typeset, amount: 1, payer: 0, sharers: 0 },
     Purchase { what: :short, amount: 86, payer: 3, sharers: 2 },
@@ -144,7 +145,7 @@ test "the thickest feed doesn't turn along a thread that has just crossed it" {
 }
 
 test "the thickest feed reaches a wide truffle" {
-  expect_readable(party_of(2, :usual, [
+  expect_readable(namesakes(2, :usual, [
     Purchase { what: :usual, amount: 1, payer: 0, sharers: 0 },
     Purchase { what: :typeset, amount: 2_588_235_295, payer: 21, sharers: 89 },
   ]))
@@ -155,18 +156,18 @@ test "the thickest feed keeps clear of the payer's own share, wherever it lies i
   above =
     List.filled(each(1..8), Purchase { what: each(:short, :long), amount: 1, payer: 0, sharers: 1 })
   own = Purchase { what: each(:short, :typeset), amount: 86, payer: 1, sharers: 2 }
-  expect_readable(party_of(2, each(:short, :unbroken), above + [own]))
+  expect_readable(namesakes(2, each(:short, :unbroken), above + [own]))
 }
 
 test "a crowd is readable" {
   set_time_limit(120s)
   purchases =
     List.filled_by(3, at => Purchase { what: :usual, amount: 9000, payer: u8(at * 7), sharers: 0 })
-  expect_readable(party_of(40, :usual, purchases))
+  expect_readable(namesakes(40, :usual, purchases))
 }
 
 test "a long holiday is laid in beds, so that no thread is very long" {
-  party = party_of(5, :usual, List.filled_by(41, at => Purchase {
+  party = namesakes(5, :usual, List.filled_by(41, at => Purchase {
     what: :usual,
     amount: u32(500 + 90 * at),
     payer: u8(at),

@@ -1,7 +1,7 @@
 // How a tally keeps in step with the rows that it has read.
 part of expenses
 
-spec fn Sharers.are_those_in(self, row: Row, names: [Text]) -> Bool {
+spec fn SharedBy.are_those_in(self, row: Row, names: [Text]) -> Bool {
   match self {
     :everyone => row.is_for_everyone()
     :only(people) => not row.is_for_everyone()
@@ -29,7 +29,7 @@ spec fn Entry.is_for(self, row: Row, names: [Text], currency: Currency) -> Bool 
     and row.costs(@amount, currency)
     and row.is_paid_by(@payer, names)
     and row.names_no_amount()
-    and @sharers.are_those_in(row, names)
+    and @shared_by.are_those_in(row, names)
     and has_all_in(names, row.sharers)
     and are_marks_in(@stakes, listings_in(row.sharers), names)
     and are_priced_in(listings_in(row.sharers), currency)
@@ -59,7 +59,7 @@ spec fn Tally.follows(self, before: Tally, row: Row) -> Bool {
 
 // How many times a person is among an entry's sharers.
 spec fn Entry.helpings(self, person: Person) -> Int {
-  match @sharers {
+  match @shared_by {
     :everyone => 1
     :only(people) => people.count_of(person)
   }
@@ -113,7 +113,7 @@ proof fn sharer_is_served(
   listed: Guests,
   person: Person,
 ) {
-  require entry.sharers.are_those_in(row, guests.names), entry.is_split_as(bill, guests)
+  require entry.shared_by.are_those_in(row, guests.names), entry.is_split_as(bill, guests)
   require person < guests.names.size
   require row.gives(
     guests.names[person],

@@ -225,7 +225,7 @@ fn expect_well_drawn(party: Party, title: Str = "Settling Up Underground", seed:
 }
 
 // Everyone's name is different, so that a reader can tell whose tree is whose.
-fn party_of(people: Int, name: Wording, purchases: [Purchase]) -> Party {
+fn numbered_party(people: Int, name: Wording, purchases: [Purchase]) -> Party {
   party_named(List.filled_by(people, person => "{name.text}{person}"), purchases)
 }
 
@@ -239,7 +239,7 @@ test "any party is well drawn" (
   seed: u16,
 ) {
   set_time_limit(120s)
-  expect_well_drawn(party_of(people, name, purchases), title.text, seed)
+  expect_well_drawn(numbered_party(people, name, purchases), title.text, seed)
 }
 
 test "an invented party is well drawn" {
@@ -276,7 +276,7 @@ test "the smallest parties and the largest amount are well drawn, with a title o
 }
 
 test "a knot's rim keeps clear of a long name" {
-  expect_well_drawn(party_of(2, each(:long, :unbroken, :typeset), [
+  expect_well_drawn(numbered_party(2, each(:long, :unbroken, :typeset), [
     Purchase { what: :usual, amount: 0, payer: 0, sharers: 0 },
   ]))
 }
@@ -292,11 +292,11 @@ test "a truffle's specks keep clear of its label" {
     (:usual, 0),
   ]
   purchases = bills.map(((what, amount)) => Purchase { what, amount, payer: 0, sharers: 0 })
-  expect_well_drawn(party_of(2, :unbroken, purchases), "I", 107)
+  expect_well_drawn(numbered_party(2, :unbroken, purchases), "I", 107)
 }
 
 test "beside a huge bill, a few pence change a crown by no more than rounding does" {
-  expect_well_drawn(party_of(8, :short, [
+  expect_well_drawn(numbered_party(8, :short, [
     Purchase { what: :long, amount: 64, payer: 50, sharers: 134 },
     Purchase { what: :typeset, amount: 119_999_999, payer: 53, sharers: 18 },
     Purchase { what: :usual, amount: 64, payer: 54, sharers: 98 },
@@ -305,7 +305,7 @@ test "beside a huge bill, a few pence change a crown by no more than rounding do
 
 test "a long holiday is well drawn, in every bed" {
   set_time_limit(120s)
-  expect_well_drawn(party_of(5, :usual, List.filled_by(33, at => Purchase {
+  expect_well_drawn(numbered_party(5, :usual, List.filled_by(33, at => Purchase {
     what: :usual,
     amount: u32(500 + 90 * at),
     payer: u8(at),
@@ -315,7 +315,7 @@ test "a long holiday is well drawn, in every bed" {
 
 test "a crowd is well drawn, with more payers than there are chalks in the box" {
   set_time_limit(120s)
-  expect_well_drawn(party_of(24, :short, List.filled_by(24, at => Purchase {
+  expect_well_drawn(numbered_party(24, :short, List.filled_by(24, at => Purchase {
     what: :usual,
     amount: u32(900 + 70 * at),
     payer: u8(at),
