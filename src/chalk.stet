@@ -1,4 +1,4 @@
-// The marks that chalk can make, as SVG.
+// The shapes that chalk can make, as SVG.
 import markup
 import random { Rng }
 import ./geometry { Point, bounds_of, point }
@@ -35,8 +35,8 @@ pub fn glow(at: Point, radius: F64) -> Html {
   "<circle cx='{number(at.x)}' cy='{number(at.y)}' r='{number(radius)}' fill='url(#glow)'/>\n"
 }
 
-// Says what some marks are. It changes nothing on the slate, but lets the tests find them.
-pub fn part(class: Str, marks: [Html]) -> Html { "<g class='{class}'>{marks}</g>\n" }
+// Says what some shapes are. It changes nothing on the slate, but lets the tests find them.
+pub fn part(class: Str, shapes: [Html]) -> Html { "<g class='{class}'>{shapes}</g>\n" }
 
 // Goes over a line twice, as a hand does, without quite hitting it the second time.
 pub fn sketch(edit rng: Rng, points: [Point], colour: Str, width: F64) -> Html {

@@ -10,14 +10,14 @@ import ./thread_art { Flow }
 
 pub fn draw(edit rng: Rng, cords: [Cord], scale: Scale) -> List<Html> {
   routes = Routes.new(cords)
-  var marks = List<Html>()
+  var shapes = List<Html>()
   for at, cord in reverse cords {
     tooltip = cord.label.label.text()
     flow = Flow { path: cord.path, amount: cord.repayment.amount, colour: gold, tooltip }
     radius = cube_radius(scale.pixels(flow.amount))
     step = 64.0 + 3.0 * radius
-    marks.append(flow.draw(scale))
-    marks.push(flow.arrows(scale, step))
+    shapes.append(flow.draw(scale))
+    shapes.push(flow.arrows(scale, step))
 
     // The cubes go between the arrows. One mustn't hide the end of its cord, or look like a knot
     // where two cords cross.
@@ -26,13 +26,13 @@ pub fn draw(edit rng: Rng, cords: [Cord], scale: Scale) -> List<Html> {
       if quarter % 4 == 3
           and each.at.distance(end) >= room
           and not routes.has_other_near(at, each.at, room) {
-        marks.push(chalk.part("sugar", sugar_cube(edit rng, each.at, radius)))
+        shapes.push(chalk.part("sugar", sugar_cube(edit rng, each.at, radius)))
       }
     }
   }
 
-  for cord in cords { marks.push(cord.label.draw(gold)) }
-  marks
+  for cord in cords { shapes.push(cord.label.draw(gold)) }
+  shapes
 }
 
 // Where every cord runs, filed by the squares of a grid so that a crowd's cords are quick to
@@ -68,12 +68,12 @@ fn Routes.has_other_near(self, own: Size, centre: Point, distance: F64) -> Bool 
 fn sugar_cube(edit rng: Rng, centre: Point, radius: F64) -> List<Html> {
   tilt = between(edit rng, -0.35, 0.35) - 5.0 * pi / 6.0
   corners = List.filled_by(7, corner => centre.plus(polar(radius, tilt + F64(corner) * pi / 3.0)))
-  var marks: List<Html> = [chalk.glow(centre, radius * 1.6 + 24.0)]
+  var shapes: List<Html> = [chalk.glow(centre, radius * 1.6 + 24.0)]
   for face, shade in ["#ffffff", "#b9c6d2", "#e1e8ee"] {
     outline = [centre] + corners[2 * face..2 * face + 3] + [centre]
-    marks.push(chalk.fill(outline, shade))
-    marks.push(chalk.line(outline, chalk.slate, 1.4, 0.75))
+    shapes.push(chalk.fill(outline, shade))
+    shapes.push(chalk.line(outline, chalk.slate, 1.4, 0.75))
   }
 
-  marks
+  shapes
 }

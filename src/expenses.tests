@@ -113,13 +113,13 @@ data Purchase { pence: u32, payer: Mention, sharers: Mentions, everyone: Choice?
 type Written = bill(Purchase) | blank_line | empty_cells
 type Sheet = List<Written> where it.size <= 12
 
-data Manner { cell_mark: Choice, name_mark: Choice, first_column: u8, is_windows: Bool }
+data Manner { cell_separator: Choice, name_separator: Choice, first_column: u8, is_windows: Bool }
 
 fn Mention.text(self) -> Str { @guest.spellings.split('/').list()[@spelling] }
 
 fn Manner.line(self, cells: [Text]) -> Text {
   turned = List.filled_by(5, at => "\"{cells[(at + Int(@first_column)) % 5]}\"")
-  turned.join([",", ";", "\t"][@cell_mark]) + if @is_windows { "\r\n" } else { "\n" }
+  turned.join([",", ";", "\t"][@cell_separator]) + if @is_windows { "\r\n" } else { "\n" }
 }
 
 fn Manner.write(self, sheet: Sheet) -> Text {
@@ -139,7 +139,7 @@ fn Manner.write(self, sheet: Sheet) -> Text {
           " Bill  {at}",
           amount,
           payer.text(),
-          names.join([";", ", ", "|"][@name_mark]),
+          names.join([";", ", ", "|"][@name_separator]),
           "1 May",
         ])
       }
@@ -198,8 +198,8 @@ test "a phrase isn't taken for a person" {
   expect read(header + "Wine,30,Ann & Bob,Ann;Bob;Cy") fails Problem { line: 2, .. }
 }
 
-// Ways to write a list. Marks are understood, and words are refused.
-const list_marks = ";_, _|_\n_\r_\r\n_\u{b}_\u{c}_\u{85}_\u{2028}_\u{2029}_、_，_；_، _؛ "
+// Ways to write a list. Separators are understood, and words are refused.
+const list_separators = ";_, _|_\n_\r_\r\n_\u{b}_\u{c}_\u{85}_\u{2028}_\u{2029}_、_，_；_، _؛ "
 const list_words = " and _, and _ AND _ & _&_+_ + _/_ / _ plus _ with "
 
 fn names_read(payer: Str, sharers: Str) -> List<Text> {
@@ -208,11 +208,11 @@ fn names_read(payer: Str, sharers: Str) -> List<Text> {
 
 test "however two people are listed, they're never taken for one" (a: Mention, b: Mention) {
   if a.guest == b.guest { return }
-  (mark, word) = (each(list_marks.split('_').list()), each(list_words.split('_').list()))
+  (separator, word) = (each(list_separators.split('_').list()), each(list_words.split('_').list()))
   people = names_read("Host", "{a.text()};{b.text()}")
-  expect people.size == 3 and names_read("Host", "{a.text()}{mark}{b.text()}") == people
+  expect people.size == 3 and names_read("Host", "{a.text()}{separator}{b.text()}") == people
   expect names_read("Host", "{a.text()}{word}{b.text()}") fails Problem { line: 2, .. }
-  for between in [mark, word] {
+  for between in [separator, word] {
     expect names_read("{a.text()}{between}{b.text()}", "Host") fails Problem { line: 2, .. }
   }
 }
@@ -234,7 +234,7 @@ test "a name that only resembles such words is accepted" {
   expect names_read(name, name) == [name]
 }
 
-test "a phone's apostrophe, or an invisible mark, doesn't make a second person" {
+test "a phone's apostrophe, or an invisible character, doesn't make a second person" {
   pasted = each("O’Neil", "O'Neil\u{200b}", "\u{2068}O'Neil\u{2069}")
   expect read(header + "Tea,30,O'Neil,everyone\nWine,30,Bob,{pasted}").names == ["O'Neil", "Bob"]
 }
@@ -245,8 +245,8 @@ test "an invisible character, anywhere among the names, changes nobody's balance
   start = header + "Cheese,90,Mary Jo,everyone; Bob; Cy\nWine,30,"
   names = each("mary jo,Bob; Cy;", "Bob,everyone", "Cy,", "Cy,Mary Jo")
   at = each(0..=names.size)
-  marked = "{names[..at]}{each(invisible.char_list())}{names[at..]}"
-  expect read(start + marked).balances() == read(start + names).balances()
+  pasted = "{names[..at]}{each(invisible.char_list())}{names[at..]}"
+  expect read(start + pasted).balances() == read(start + names).balances()
 }
 
 test "an apostrophe or a hyphen is the same in any of its shapes" {
@@ -305,10 +305,10 @@ test "an unrounded amount with a decimal comma isn't taken for thousands" {
 type Thousandths = Int where 0 <= it <= 2_000_000
 type Prices = List<Thousandths> where it.size <= 4
 
-test "a sheet that shows its decimal mark is read to the penny, or has too many places" (
+test "a sheet that shows its decimal point is read to the penny, or has too many places" (
   prices: Prices,
 ) {
-  mark = each(",", ".")
+  point = each(",", ".")
   var all = copy prices, text = "what;amount;paid by;shared by\n"
   all.insert(each(0..=prices.size), 2500)
   for price in all {
@@ -318,7 +318,7 @@ test "a sheet that shows its decimal mark is read to the penny, or has too many 
       (price % 1000).zero_pad(3)
     }
 
-    text.add("Tea;{price / 1000}{mark}{places} €;Ann;Bob\n")
+    text.add("Tea;{price / 1000}{point}{places} €;Ann;Bob\n")
   }
 
   if all.any(price => price % 10 != 0) {
@@ -343,17 +343,17 @@ test "empty rows and extra columns change nothing, wherever they are" (
   empty_rows: EmptyRows,
   first_column: u8,
 ) {
-  (mark, other) = each((",", ";"), (";", ","), ("\t", ","), ("|", ";"))
+  (separator, other) = each((",", ";"), (";", ","), ("\t", ","), ("|", ";"))
   extra = each("", " ", "note", "a{other}".repeat(9))
   var lines = List<Text>()
   for row in ["what/amount/paid by/shared by", "Tea/3/Ann/Bob{other}Cy", "Wine/9/Bob/"] {
     cells = "{row}/{extra}/{extra}".split('/').map(cell => "{cell}")
-    lines.push(List.filled_by(6, at => cells[(at + Int(first_column)) % 6]).join(mark))
+    lines.push(List.filled_by(6, at => cells[(at + Int(first_column)) % 6]).join(separator))
   }
 
   for row in empty_rows {
     cells = List.filled(row.cells, " ".repeat(row.spaces))
-    lines.insert(Int(row.before_line) % (lines.size + 1), cells.join(mark))
+    lines.insert(Int(row.before_line) % (lines.size + 1), cells.join(separator))
   }
 
   expect read(lines.join("\n")) == read(header + "Tea,3,Ann,Bob;Cy\nWine,9,Bob,")
@@ -598,7 +598,7 @@ type Spares = List<Spare> where it.size <= 4
 test "text with no heading is refused and shown, unless it's before the first heading" (
   spares: Spares,
 ) {
-  mark = each(",", ";", "\t", "|")
+  separator = each(",", ";", "\t", "|")
   plain: List<Text> = ["what,amount,paid by,shared by", "Tea,3,Ann,Bob", "Wine,9,Bob,"]
   var table = plain.map(row => row.split(',').map(cell => "{cell}"))
   for number, spare in spares {
@@ -609,7 +609,7 @@ test "text with no heading is refused and shown, unless it's before the first he
     }
   }
 
-  text = table.map(cells => cells.join(mark)).join("\n")
+  text = table.map(cells => cells.join(separator)).join("\n")
   for row in 1..3 {
     var strays = List<Text>(), has_begun = false
     for at, heading in table[0] {
@@ -659,15 +659,15 @@ const forbidden_words = "and plus with apart but except excl excluding minus not
 
 test "any punctuation or dash parts the words of a name as a space does" {
   set_time_limit(120s)
-  for mark in chars_with("P") + dashes() {
-    if ";,、，；،؛".char_list().has(mark) { continue }  // These part one name from the next.
+  for char in chars_with("P") + dashes() {
+    if ";,、，；،؛".char_list().has(char) { continue }  // These part one name from the next.
     for word in forbidden_words.words() {
-      for name in ["{word}{mark}Cy", "Cy{mark}{word}{mark}Jo"] {
+      for name in ["{word}{char}Cy", "Cy{char}{word}{char}Jo"] {
         expect (name, acceptance(name)) == (name, [false; 3])
       }
     }
 
-    expect acceptance("Sandy{mark}Allan") == [not "&/%:*".char_list().has(mark); 3]
+    expect acceptance("Sandy{char}Allan") == [not "&/%:*".char_list().has(char); 3]
   }
 }
 
@@ -692,7 +692,7 @@ type RowBits = Int where 1 <= it <= 31
 type Dittos = List<Ditto> where 1 <= it.size <= 3
 
 test "a sheet with ditto marks is refused, wherever they are" (dittos: Dittos, first_column: u8) {
-  (mark, ending) = (each(",", ";", "\t", "|"), each("\n", "\r\n"))
+  (separator, ending) = (each(",", ";", "\t", "|"), each("\n", "\r\n"))
   var table = List.filled_by(5, row => {
     cells: List<Text> = if row == 0 {
       ["what", "amount", "paid by", "shared by", "note"]
@@ -710,7 +710,7 @@ test "a sheet with ditto marks is refused, wherever they are" (dittos: Dittos, f
     }
   }
 
-  expect read(table.map(cells => cells.join(mark) + ending).join("")) fails Problem(_)
+  expect read(table.map(cells => cells.join(separator) + ending).join("")) fails Problem(_)
 }
 
 type Piece = space | no_break_space | tab | line_feed | line_ending | comma | semicolon | word
@@ -731,16 +731,16 @@ test "a quoted cell is a ditto mark just when it has several lines and starts li
   pieces: Pieces,
 ) {
   separator = each(Piece.comma, :semicolon, :tab)
-  (mark, cell) = (spelling(separator), pieces.map(piece => spelling(piece)).join(""))
+  (between, cell) = (spelling(separator), pieces.map(piece => spelling(piece)).join(""))
   start =
     pieces.first_where(piece => piece == separator or piece is not :space | :no_break_space | :tab)
   is_ditto = cell.has('\n') and (start == separator or start is some(:line_feed | :line_ending))
 
   // The cell ends the header, or a row that has already run over two lines.
   (line, heading, note) = each((1, "\"{cell}\"", ""), (2, "note", "\"{cell}\""))
-  text = ["what", "amount", "paid by", "shared by", heading].join(mark)
+  text = ["what", "amount", "paid by", "shared by", heading].join(between)
     + "\n"
-    + ["Tea", "3", "Ann", "\"Bob\nCy\"", note].join(mark)
+    + ["Tea", "3", "Ann", "\"Bob\nCy\"", note].join(between)
   if is_ditto {
     expect problem(text) == "{line}: {ditto_message}"
   } else {

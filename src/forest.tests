@@ -4,7 +4,7 @@ import colors { Color }
 import ./bands { heading_near }
 import ./geometry { Point, Rect, heading, point }
 import ./money
-import ./svg { Drawing, Mark, Part }
+import ./svg { Drawing, Shape, Part }
 
 pub data Tree {
   name: Text,
@@ -17,18 +17,18 @@ pub data Tree {
 
 pub type End = tree(Size) | truffle(Size)
 
-// A thread or a cord. `mark` is its place in the drawing, and `arrows` are those of its arrows.
+// A thread or a cord. `shape` is its place in the drawing, and `arrows` are those of its arrows.
 pub data Flow {
   from: End,
   to: End,
   pence: F64,
   colour: Color,
   tooltip: Text,
-  mark: Size,
+  shape: Size,
   arrows: Size?,
 }
 
-pub data Truffle { words: Text, colour: Color, body: Mark, threads: List<Flow> = [] }
+pub data Truffle { words: Text, colour: Color, body: Shape, threads: List<Flow> = [] }
 
 pub data Forest { trees: List<Tree>, truffles: List<Truffle>, cords: List<Flow> = [] }
 
@@ -49,38 +49,38 @@ fn only<T: Copy>(found: [T], what: Str) -> T {
   found[0]
 }
 
-fn stroke_colour(mark: Mark) -> Color { mark.stroke?.colour else panic("the mark is a line") }
+fn stroke_colour(shape: Shape) -> Color { shape.stroke?.colour else panic("the shape is a line") }
 
 pub fn read(drawing: Drawing) -> Forest {
   labels = drawing.parts_of("label").map(label => (label.words, drawing.bounds(label)))
   var forest = Forest {
     trees: drawing.parts_of("crown")
-      .map(crown => read_tree(drawing, drawing.first_mark(crown), labels)),
+      .map(crown => read_tree(drawing, drawing.first_shape(crown), labels)),
     truffles: drawing.parts_of("truffle").map(truffle => read_truffle(drawing, truffle, labels)),
   }
 
-  tips = drawing.parts_of("root").map(root => root_tip(forest.trees, drawing.first_mark(root)))
-  var samples = List<Mark>(), joined = List<(Part, End, End)>()
+  tips = drawing.parts_of("root").map(root => root_tip(forest.trees, drawing.first_shape(root)))
+  var samples = List<Shape>(), joined = List<(Part, End, End)>()
   for part in drawing.parts_of("money") {
-    mark = drawing.first_mark(part)
-    path = only(mark.paths, "stretch in a thread")
+    shape = drawing.first_shape(part)
+    path = only(shape.paths, "stretch in a thread")
     match (forest.end_at(path[0], tips), forest.end_at(path[path.size - 1], tips)) {
       (some(from), some(to)) => joined.push((part, from, to))
-      (none, none) => samples.push(mark)
+      (none, none) => samples.push(shape)
       else => panic("'{part.words}' has a loose end")
     }
   }
 
   penny = width_of_a_penny(samples, labels)
-  all_arrows = drawing.parts_of("arrows").flat_map(part => part.marks)
+  all_arrows = drawing.parts_of("arrows").flat_map(part => part.shapes)
   for (part, start, end) in joined {
-    mark = drawing.first_mark(part)
-    (pence, colour) = (mark.width / penny, stroke_colour(mark))
-    line = mark.paths[0]
-    arrows = all_arrows.first_where(at => is_strung_on(drawing.marks[at], line))
-    is_reversed = arrows is some(at) and points_back(drawing.marks[at], line)
+    shape = drawing.first_shape(part)
+    (pence, colour) = (shape.width / penny, stroke_colour(shape))
+    line = shape.paths[0]
+    arrows = all_arrows.first_where(at => is_strung_on(drawing.shapes[at], line))
+    is_reversed = arrows is some(at) and points_back(drawing.shapes[at], line)
     (from, to) = if is_reversed { (end, start) } else { (start, end) }
-    flow = Flow { from, to, pence, colour, tooltip: part.words, mark: part.marks[0], arrows }
+    flow = Flow { from, to, pence, colour, tooltip: part.words, shape: part.shapes[0], arrows }
     match (from, to) {
       (:truffle(at), _) | (_, :truffle(at)) => forest.truffles[at].threads.push(flow)
       else => forest.cords.push(flow)
@@ -92,12 +92,12 @@ pub fn read(drawing: Drawing) -> Forest {
 }
 
 // An arrow is three points, with its tip in the middle.
-fn is_strung_on(arrows: Mark, line: [Point]) -> Bool {
+fn is_strung_on(arrows: Shape, line: [Point]) -> Bool {
   arrows.paths.all(arrow => heading_near(line, arrow[1], 0.2) is not none)
 }
 
 // Whether the arrows point against the way that the line was drawn. They all have to agree.
-fn points_back(arrows: Mark, line: [Point]) -> Bool {
+fn points_back(arrows: Shape, line: [Point]) -> Bool {
   alignments = arrows.paths.map(arrow => {
     [left, tip, right] = arrow else panic("an arrow has two barbs")
     along = heading_near(line, tip, 0.2) else panic("an arrow is on its line")
@@ -111,22 +111,22 @@ fn points_back(arrows: Mark, line: [Point]) -> Bool {
 }
 
 // The middle line of a root's outline, which goes down one side and back up the other.
-fn spine(root: Mark) -> List<Point> {
+fn spine(root: Shape) -> List<Point> {
   outline = root.paths[0]
   count = (outline.size - 2) / 2
   List.filled_by(count, at => outline[at].towards(outline[2 * count - 1 - at], 0.5))
 }
 
 // A tree's name is just over its crown, and its taproot starts at the foot of its trunk.
-fn read_tree(drawing: Drawing, crown: Mark, labels: [(Text, Rect)]) -> Tree {
+fn read_tree(drawing: Drawing, crown: Shape, labels: [(Text, Rect)]) -> Tree {
   over = Rect { ..crown.bounds, top: crown.bounds.top - 20.0 }
   (words, _) = only(labels.filter(((_, box)) => box.overlaps(over)), "name over a crown")
-  trunks = drawing.parts_of("trunk").map(trunk => drawing.first_mark(trunk).bounds)
+  trunks = drawing.parts_of("trunk").map(trunk => drawing.first_shape(trunk).bounds)
   trunk = only(trunks.filter(box => crown.encloses(point(box.centre().x, box.top))), "trunk")
-  taproots = drawing.parts_of("taproot").map(taproot => spine(drawing.first_mark(taproot)))
+  taproots = drawing.parts_of("taproot").map(taproot => spine(drawing.first_shape(taproot)))
   taproot = only(taproots.filter(path => trunk.grown(1.0).holds(path[0])), "taproot")
   knots = drawing.parts_of("knot")
-    .map(knot => drawing.first_mark(knot))
+    .map(knot => drawing.first_shape(knot))
     .filter(knot => taproot.any(at => knot.encloses(at)))
     .sorted_by(knot => knot.bounds.top)
   Tree {
@@ -139,19 +139,19 @@ fn read_tree(drawing: Drawing, crown: Mark, labels: [(Text, Rect)]) -> Tree {
   }
 }
 
-fn words_in(shape: Mark, labels: [(Text, Rect)]) -> Text {
+fn words_in(shape: Shape, labels: [(Text, Rect)]) -> Text {
   only(labels.filter(((_, box)) => box.corners().all(at => shape.encloses(at))), "label inside").0
 }
 
 fn read_truffle(drawing: Drawing, truffle: Part, labels: [(Text, Rect)]) -> Truffle {
-  body = drawing.first_mark(truffle)
-  rim = truffle.marks.first_where(at => drawing.marks[at].stroke is not none)
+  body = drawing.first_shape(truffle)
+  rim = truffle.shapes.first_where(at => drawing.shapes[at].stroke is not none)
     else panic("it has a rim")
-  Truffle { words: words_in(body, labels), colour: stroke_colour(drawing.marks[rim]), body }
+  Truffle { words: words_in(body, labels), colour: stroke_colour(drawing.shapes[rim]), body }
 }
 
 // Where a root ends, and the tree from whose taproot it starts.
-fn root_tip(trees: [Tree], root: Mark) -> (Point, End) {
+fn root_tip(trees: [Tree], root: Shape) -> (Point, End) {
   path = spine(root)
   owner = trees.find_where(tree => tree.taproot.any(at => at.distance(path[0]) < 25.0))
     else panic("a root grows from a taproot")
@@ -164,7 +164,7 @@ fn Forest.end_at(self, at: Point, tips: [(Point, End)]) -> End? {
 }
 
 // Each of the key's samples has its amount just to its right, and they all have to agree.
-fn width_of_a_penny(samples: [Mark], labels: [(Text, Rect)]) -> F64 {
+fn width_of_a_penny(samples: [Shape], labels: [(Text, Rect)]) -> F64 {
   widths = samples.map(sample => {
     beside = sample.paths[0][1].shifted(25.0, 0.0)
     (words, _) = only(labels.filter(((_, box)) => box.holds(beside)), "amount by a sample")

@@ -69,7 +69,7 @@ pub fn Key.bounds(self, top: Point) -> Rect {
 }
 
 pub fn Key.draw(self, top: Point) -> List<Html> {
-  var marks = List<Html>(), left = top.shifted(-@row_width() / 2.0, row_height / 2.0 - 6.0)
+  var shapes = List<Html>(), left = top.shifted(-@row_width() / 2.0, row_height / 2.0 - 6.0)
   for sample in @samples {
     start = left.shifted(sample_margin, 0.0)
     end = start.shifted(sample_length, 0.0)
@@ -80,11 +80,13 @@ pub fn Key.draw(self, top: Point) -> List<Html> {
       tooltip: sample.label.text(),
     }
 
-    marks.append(flow.draw(@scale))
-    marks.push(sample.label.at(end.shifted(14.0 + sample.label.width / 2.0, 0.0)).draw(chalk.white))
+    shapes.append(flow.draw(@scale))
+    shapes.push(
+      sample.label.at(end.shifted(14.0 + sample.label.width / 2.0, 0.0)).draw(chalk.white)
+    )
     left.x += sample.width()
   }
 
-  marks.push(@notes.at(top.shifted(0.0, row_height + @notes.height / 2.0)).draw("#c3cbc4"))
-  marks
+  shapes.push(@notes.at(top.shifted(0.0, row_height + @notes.height / 2.0)).draw("#c3cbc4"))
+  shapes
 }

@@ -22,7 +22,7 @@ fn parse_glyph(line: Str) -> (Text, Glyph) {
 }
 
 // Each starts above the middle of its letter.
-table accent(mark: Char) -> Str? {
+table accent(diacritic: Char) -> Str? {
   '\u{300}' => "m-1.5 -2l3 2"
   '\u{301}' => "m-1.5 0l3 -2"
   '\u{302}' => "m-2.5 0l2.5 -2l2.5 2"
@@ -35,10 +35,13 @@ table accent(mark: Char) -> Str? {
 fn glyph_for(grapheme: Str) -> Glyph? {
   if grapheme == " " { return Glyph { width: 3.0, path: "" } }
   if glyphs.get(grapheme) is some(glyph) { return glyph }
-  [letter, mark] = unicode.nfd(grapheme).char_list() else return none
+  [letter, diacritic] = unicode.nfd(grapheme).char_list() else return none
   plain = try glyphs.get(if letter == 'i' { "ı" } else { "{letter}" })
   above = if letter is 'b' | 'd' | 'f' | 'h' | 'k' | 'l' | 't' | 'A'..='Z' { -2.5 } else { 2.0 }
-  Glyph { width: plain.width, path: "{plain.path}M{plain.width / 2.0} {above}{try accent(mark)}" }
+  Glyph {
+    width: plain.width,
+    path: "{plain.path}M{plain.width / 2.0} {above}{try accent(diacritic)}",
+  }
 }
 
 // Returns none if the text has a character that we can't write by hand.

@@ -31,8 +31,8 @@ fn read_back(label: PlacedLabel) -> Drawing {
 // The layout keeps threads clear of a label's box, which only helps if the letters are in it. The
 // hook of a j or the accent on an i leans out by up to a tenth of a line.
 fn expect_in_its_box(label: PlacedLabel, size: F64) {
-  for mark in read_back(label).marks {
-    expect is_inside(mark.bounds, label.bounds().grown(size / 10.0))
+  for shape in read_back(label).shapes {
+    expect is_inside(shape.bounds, label.bounds().grown(size / 10.0))
   }
 }
 
@@ -54,9 +54,9 @@ test "the letters spell the label, from left to right and from top to bottom" {
   label = Label.new(wrap("Bea pays Tom", 24.0, 100.0) + wrap("£1,234.50", 30.0, 200.0))
   drawing = read_back(label.at(point(0.0, 0.0)))
   var seen = ""
-  for at, mark in drawing.marks {
+  for at, shape in drawing.shapes {
     if at > 0 {
-      (before, here) = (drawing.marks[at - 1].bounds, mark.bounds)
+      (before, here) = (drawing.shapes[at - 1].bounds, shape.bounds)
       if here.left < before.right {
         seen.add(if here.top > before.top { "/" } else { "?" })
       }
@@ -64,7 +64,7 @@ test "the letters spell the label, from left to right and from top to bottom" {
       if here.left > before.right + 6.0 { seen.add(" ") }
     }
 
-    seen.add(glyphs.keys().first_where(letter => glyphs[letter].path == mark.source) else "?")
+    seen.add(glyphs.keys().first_where(letter => glyphs[letter].path == shape.source) else "?")
   }
 
   expect seen == "Bea pays/Tom/£1,234.50"

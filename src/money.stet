@@ -52,9 +52,9 @@ fn parse_number(text: Str) -> Pence? {
   Pence.of(try (try pounds.checked_mul(100)).checked_add(pennies))
 }
 
-// Reads a whole number, which may have `mark` between its thousands.
-fn parse_grouped(text: Str, mark: Ascii) -> Int? {
-  groups = text.split(mark).list()
+// Reads a whole number, which may have `separator` between its thousands.
+fn parse_grouped(text: Str, separator: Ascii) -> Int? {
+  groups = text.split(separator).list()
   if groups.size > 1 {
     if not (1 <= groups[0].size <= 3) or groups[0].starts_with("0") { return none }
     if groups[1..].any(group => group.size != 3) { return none }

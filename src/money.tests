@@ -17,7 +17,7 @@ test "what isn't plainly an amount is refused" {
   expect parse(each("", "£", "-3", "+3", "1.-5", "3.", "1e3", "ten", "£3€", "1 2")) is none
 }
 
-test "a fraction of a penny, or a misplaced mark, is refused" {
+test "a fraction of a penny, or a misplaced separator, is refused" {
   expect parse(each("1.234", "0,125", "1,2,3", "1.2.3", "12,34.50", "1234,567")) is none
 }
 

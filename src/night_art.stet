@@ -17,7 +17,7 @@ pub fn ground_line(area: Rect) -> List<Point> {
 
 pub fn ground(edit rng: Rng, area: Rect, stands: [Stand]) -> List<Html> {
   line = ground_line(area)
-  var marks: List<Html> = [chalk.sketch(edit rng, line, grass, 4.0)], blades = ""
+  var shapes: List<Html> = [chalk.sketch(edit rng, line, grass, 4.0)], blades = ""
   for each in stations(line, 15.0) {
     if stands.any(stand => stand.foot.distance(each.at) < stand.tree.trunk_width()) { continue }
     for _ in 0..rng.below(4) {
@@ -30,11 +30,11 @@ pub fn ground(edit rng: Rng, area: Rect, stands: [Stand]) -> List<Html> {
     }
 
     if rng.chance(0.075) {
-      marks.append(toadstool(each.at, between(edit rng, 10.0, 19.0)))
+      shapes.append(toadstool(each.at, between(edit rng, 10.0, 19.0)))
     }
   }
 
-  [chalk.stroke(blades, grass, 1.8, 0.75)] + marks
+  [chalk.stroke(blades, grass, 1.8, 0.75)] + shapes
 }
 
 fn toadstool(foot: Point, size: F64) -> List<Html> {
@@ -52,13 +52,13 @@ pub fn lanterns(
   area: Rect,
   stands: [Stand],
 ) -> List<Html> {
-  var marks = List<Html>(), start = point(area.left, -175.0)
+  var shapes = List<Html>(), start = point(area.left, -175.0)
   for stand in stands {
-    marks.append(lantern_string(edit rng, edit clearings, start, bough_end(stand, -1.0)))
+    shapes.append(lantern_string(edit rng, edit clearings, start, bough_end(stand, -1.0)))
     start = bough_end(stand, 1.0)
   }
 
-  marks + lantern_string(edit rng, edit clearings, start, point(area.right, -175.0))
+  shapes + lantern_string(edit rng, edit clearings, start, point(area.right, -175.0))
 }
 
 // Where a string is tied, on one side of a crown. It's low enough to pass under any tree's name.
@@ -79,16 +79,16 @@ fn lantern_string(
   string =
     sample(steps_in(span, 12.0), t => start.towards(end, t).shifted(0.0, 4.0 * sag * t * (1.0 - t)))
   clearings.occupy_path(string, 4.0)
-  var marks: List<Html> = [chalk.line(string, white, 1.6, 0.7)]
+  var shapes: List<Html> = [chalk.line(string, white, 1.6, 0.7)]
   for each in stations(string, span * 1.04 / F64(steps_in(span, 88.0))) {
     size = between(edit rng, 13.0, 18.0)
     centre = each.at.shifted(0.0, between(edit rng, 10.0, 22.0) + size)
     clearings.occupy(Rect.around(centre, 2.0 * size, 3.0 * size))
-    marks.push(chalk.line([each.at, centre], white, 1.4, 0.7))
-    marks.append(lantern(centre, size, [gold, "#ffc27a", "#ffb3a0"][rng.below(3)]))
+    shapes.push(chalk.line([each.at, centre], white, 1.4, 0.7))
+    shapes.append(lantern(centre, size, [gold, "#ffc27a", "#ffb3a0"][rng.below(3)]))
   }
 
-  marks
+  shapes
 }
 
 fn lantern(centre: Point, size: F64, colour: Str) -> List<Html> {
@@ -109,9 +109,9 @@ fn lantern(centre: Point, size: F64, colour: Str) -> List<Html> {
 }
 
 pub fn sky(edit rng: Rng, edit clearings: Clearings, area: Rect) -> List<Html> {
-  var marks = List<Html>()
+  var shapes = List<Html>()
   moonlit = Rect { ..area.grown(-20.0), bottom: area.top + 280.0 }
-  if clearings.find(edit rng, moonlit, 70.0, 200) is some(at) { marks.append(moon(edit rng, at)) }
+  if clearings.find(edit rng, moonlit, 70.0, 200) is some(at) { shapes.append(moon(edit rng, at)) }
 
   starry = Rect { ..area, bottom: -230.0 }
   for _ in 0..steps_in(starry.width() * starry.height(), 7500.0) {
@@ -121,7 +121,7 @@ pub fn sky(edit rng: Rng, edit clearings: Clearings, area: Rect) -> List<Html> {
       8,
       t => at.plus(polar(if (t * 8.0).round() % 2.0 == 0.0 { size } else { 0.26 * size }, t * tau)),
     )
-    marks.push(
+    shapes.push(
       if size > 7.0 { chalk.fill(star, white, 0.85) } else { chalk.dot(at, 0.4 * size, white, 0.6) }
     )
   }
@@ -129,10 +129,10 @@ pub fn sky(edit rng: Rng, edit clearings: Clearings, area: Rect) -> List<Html> {
   undergrowth = Rect { ..area, top: -150.0, bottom: -40.0 }
   for _ in 0..steps_in(area.width(), 60.0) {
     firefly = clearings.find(edit rng, undergrowth, 6.0, 1) else continue
-    marks.extend([chalk.glow(firefly, 15.0), chalk.dot(firefly, 2.2, gold)])
+    shapes.extend([chalk.glow(firefly, 15.0), chalk.dot(firefly, 2.2, gold)])
   }
 
-  marks
+  shapes
 }
 
 fn moon(edit rng: Rng, centre: Point) -> List<Html> {

@@ -37,24 +37,24 @@ pub fn draw(party: Party, repayments: [Repayment], title: Str, seed: Int) -> Tex
     bottom: legend_bounds.bottom + 36.0,
   }
 
-  var rng = random.new(seed), marks = List<Html>()
+  var rng = random.new(seed), shapes = List<Html>()
   var clearings = Clearings.around(layout)
   clearings.occupy(heading.bounds().grown(12.0))
   clearings.occupy(legend_bounds.grown(20.0))
-  marks.append(night_art.lanterns(edit rng, edit clearings, area, layout.stands))
-  marks.append(night_art.sky(edit rng, edit clearings, area))
-  marks.append(soil_art.draw(edit rng, edit clearings, area))
-  marks.append(cord_art.draw(edit rng, layout.cords, layout.scale))
-  marks.append(underground_art.draw(edit rng, party, layout))
+  shapes.append(night_art.lanterns(edit rng, edit clearings, area, layout.stands))
+  shapes.append(night_art.sky(edit rng, edit clearings, area))
+  shapes.append(soil_art.draw(edit rng, edit clearings, area))
+  shapes.append(cord_art.draw(edit rng, layout.cords, layout.scale))
+  shapes.append(underground_art.draw(edit rng, party, layout))
   for stand in layout.stands {
-    marks.append(tree_art.draw(edit rng, stand.tree, stand.foot))
-    marks.push(stand.name.draw(stand.tree.colour))
+    shapes.append(tree_art.draw(edit rng, stand.tree, stand.foot))
+    shapes.push(stand.name.draw(stand.tree.colour))
   }
 
-  marks.append(night_art.ground(edit rng, area, layout.stands))
-  marks.append(legend.draw(legend_top))
-  marks.push(heading.draw(chalk.white))
-  slate.document(edit rng, area, title, marks)
+  shapes.append(night_art.ground(edit rng, area, layout.stands))
+  shapes.append(legend.draw(legend_top))
+  shapes.push(heading.draw(chalk.white))
+  slate.document(edit rng, area, title, shapes)
 }
 
 fn caption(party: Party, title: Str) -> Label {

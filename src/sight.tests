@@ -3,7 +3,7 @@ import colors { Color }
 import ./bands { Band }
 import ./forest { Flow, Forest }
 import ./geometry { Point, Rect, bounds_of, stations }
-import ./svg { Drawing, Mark, Paint }
+import ./svg { Drawing, Shape, Paint }
 
 // These limits are the tests' own, so that a change to the drawing can't move them.
 const thinnest_line = 1.5
@@ -31,27 +31,27 @@ pub fn contrast_between(a: Color, b: Color) -> F64 {
   max(brightness(a), brightness(b)) / min(brightness(a), brightness(b))
 }
 
-fn contrast(mark: Mark, ground: Color) -> F64 {
-  contrast_between(over(mark.stroke else mark.fill else panic("it has paint"), ground), ground)
+fn contrast(shape: Shape, ground: Color) -> F64 {
+  contrast_between(over(shape.stroke else shape.fill else panic("it has paint"), ground), ground)
 }
 
 fn slate_colour(drawing: Drawing) -> Color {
-  drawing.marks[0].fill?.colour else panic("the slate comes first")
+  drawing.shapes[0].fill?.colour else panic("the slate comes first")
 }
 
-// Which marks may reach each square of a grid, in the order that they're painted.
+// Which shapes may reach each square of a grid, in the order that they're painted.
 type Layers { by_square: Map<(Int, Int), List<Size>> }
 
 fn square(position: F64) -> Int { (position / 64.0).floor().to_int() else panic("it's finite") }
 
 fn Layers.new(drawing: Drawing) -> Layers {
   var layers = Layers { by_square: Map() }
-  for at, mark in drawing.marks {
-    if mark.fill is not none { layers.add(at, mark.bounds) }
-    if mark.stroke is none { continue }
-    for path in mark.paths {
+  for at, shape in drawing.shapes {
+    if shape.fill is not none { layers.add(at, shape.bounds) }
+    if shape.stroke is none { continue }
+    for path in shape.paths {
       for step in 0..path.size by 8 {
-        layers.add(at, bounds_of(path[step..].first_items(9)).grown(mark.width / 2.0))
+        layers.add(at, bounds_of(path[step..].first_items(9)).grown(shape.width / 2.0))
       }
     }
   }
@@ -59,11 +59,11 @@ fn Layers.new(drawing: Drawing) -> Layers {
   layers
 }
 
-fn Layers.add(edit self, mark: Size, box: Rect) {
+fn Layers.add(edit self, shape: Size, box: Rect) {
   for x in square(box.left)..=square(box.right) {
     for y in square(box.top)..=square(box.bottom) {
-      edit marks = @by_square.get_or_insert((x, y), [])
-      if marks.last() != mark { marks.push(mark) }
+      edit shapes = @by_square.get_or_insert((x, y), [])
+      if shapes.last() != shape { shapes.push(shape) }
     }
   }
 }
@@ -72,22 +72,22 @@ fn Layers.near(self, at: Point) -> List<Size> {
   @by_square.get((square(at.x), square(at.y))) else []
 }
 
-fn covers(mark: Mark, at: Point) -> Bool {
-  if not mark.bounds.holds(at) { return false }
-  if mark.fill is not none and mark.encloses(at) { return true }
-  mark.stroke is not none
-    and mark.paths.any(path => bands.heading_near(path, at, mark.width / 2.0) is not none)
+fn covers(shape: Shape, at: Point) -> Bool {
+  if not shape.bounds.holds(at) { return false }
+  if shape.fill is not none and shape.encloses(at) { return true }
+  shape.stroke is not none
+    and shape.paths.any(path => bands.heading_near(path, at, shape.width / 2.0) is not none)
 }
 
-// The mark that a thread or a cord is seen by: itself, or if that's too thin, its trail of dots.
+// The shape that a thread or a cord is seen by: itself, or if that's too thin, its trail of dots.
 fn ink_of(drawing: Drawing, line: Size) -> Size {
-  mark = drawing.marks[line]
-  expect mark.dashes.is_empty() and not mark.is_round
-  trail = drawing.marks.find_where(each => each.class == "trail" and each.source == mark.source)
-  expect (trail is none) == (mark.width >= thinnest_line)
+  shape = drawing.shapes[line]
+  expect shape.dashes.is_empty() and not shape.is_round
+  trail = drawing.shapes.find_where(each => each.class == "trail" and each.source == shape.source)
+  expect (trail is none) == (shape.width >= thinnest_line)
   some(at) = trail else return line
-  dots = drawing.marks[at]
-  expect dots.paths == mark.paths and dots.stroke == mark.stroke
+  dots = drawing.shapes[at]
+  expect dots.paths == shape.paths and dots.stroke == shape.stroke
 
   // The dots are close enough to follow, and too far apart to pass for thickness.
   [dash, gap] = dots.dashes else panic("a trail is dotted")
@@ -98,8 +98,8 @@ fn ink_of(drawing: Drawing, line: Size) -> Size {
 
 // All along its way, a thread is only hidden by its truffle, by what's strung on it, or by another
 // that crosses it. That leaves a good part of it in plain view.
-fn expect_in_view(drawing: Drawing, layers: Layers, ink: Size, truffle: Mark?) {
-  line = drawing.marks[ink]
+fn expect_in_view(drawing: Drawing, layers: Layers, ink: Size, truffle: Shape?) {
+  line = drawing.shapes[ink]
   var shown = 0, hidden = 0
   for each in stations(line.paths[0], 16.0) {
     expect drawing.slate().grown(-line.width / 2.0).holds(each.at)
@@ -107,14 +107,14 @@ fn expect_in_view(drawing: Drawing, layers: Layers, ink: Size, truffle: Mark?) {
     if line.paths[0][line.paths[0].size - 1].distance(each.at) < 5.0 { continue }
     var is_hidden = false
     for at in layers.near(each.at) {
-      mark = drawing.marks[at]
-      if at <= ink or mark.class == "fuzz" or not covers(mark, each.at) { continue }
+      shape = drawing.shapes[at]
+      if at <= ink or shape.class == "fuzz" or not covers(shape, each.at) { continue }
       is_hidden = true
-      is_crossing = mark.class is "margin" | "money" | "trail" and mark.source != line.source
+      is_crossing = shape.class is "margin" | "money" | "trail" and shape.source != line.source
       is_rim =
-        truffle is some(body) and mark.class == "truffle" and body.bounds.grown(6.0).holds(each.at)
-      if not (is_crossing or is_rim or mark.class is "arrows" | "sugar") {
-        panic("a mark at {mark.bounds} hides the thread at {each.at}")
+        truffle is some(body) and shape.class == "truffle" and body.bounds.grown(6.0).holds(each.at)
+      if not (is_crossing or is_rim or shape.class is "arrows" | "sugar") {
+        panic("a shape at {shape.bounds} hides the thread at {each.at}")
       }
     }
 
@@ -126,39 +126,39 @@ fn expect_in_view(drawing: Drawing, layers: Layers, ink: Size, truffle: Mark?) {
 
 // A margin is bare slate, and narrow, so it neither adds to a thickness nor hides a neighbour.
 fn expect_narrow_margin(drawing: Drawing, line: Size) {
-  (margin, mark) = (drawing.marks[line - 1], drawing.marks[line])
-  expect margin.class == "margin" and margin.paths == mark.paths
+  (margin, shape) = (drawing.shapes[line - 1], drawing.shapes[line])
+  expect margin.class == "margin" and margin.paths == shape.paths
   expect margin.stroke?.colour == slate_colour(drawing)
-  expect mark.width + 4.0 <= margin.width <= mark.width + 10.0
+  expect shape.width + 4.0 <= margin.width <= shape.width + 10.0
 }
 
 // An arrow has to stand out from its thread if it's within it, and otherwise from the slate.
 fn expect_plain_arrows(drawing: Drawing, layers: Layers, flow: Flow) {
   at = flow.arrows else return
-  (arrows, line) = (drawing.marks[at], drawing.marks[flow.mark])
+  (arrows, line) = (drawing.shapes[at], drawing.shapes[flow.shape])
   span = arrows.paths[0][0].distance(arrows.paths[0][2])
   expect arrows.width >= thinnest_line and span >= 5.0
   expect contrast(arrows, if span < line.width { flow.colour } else { slate_colour(drawing) })
     >= least_contrast
-  expect at > flow.mark and arrows.paths.any(arrow => {
-    not layers.near(arrow[1]).any(other => other > at and covers(drawing.marks[other], arrow[1]))
+  expect at > flow.shape and arrows.paths.any(arrow => {
+    not layers.near(arrow[1]).any(other => other > at and covers(drawing.shapes[other], arrow[1]))
   })
 }
 
 fn expect_legible_labels(drawing: Drawing, layers: Layers) {
   for label in drawing.parts_of("label") {
-    first = label.marks.first() else continue
+    first = label.shapes.first() else continue
     centre = drawing.bounds(label).centre()
     var ground = slate_colour(drawing)
     for at in layers.near(centre) {
-      mark = drawing.marks[at]
-      if at < first and mark.fill is some(paint) and mark.encloses(centre) {
+      shape = drawing.shapes[at]
+      if at < first and shape.fill is some(paint) and shape.encloses(centre) {
         ground = over(paint, ground)
       }
     }
 
-    for at in label.marks {
-      letter = drawing.marks[at]
+    for at in label.shapes {
+      letter = drawing.shapes[at]
       expect contrast(letter, ground) >= least_contrast
       expect letter.stroke is none or letter.width >= thinnest_line
     }
@@ -172,14 +172,14 @@ pub fn expect_visible(drawing: Drawing, seen: Forest) {
 
   // This takes in the key's samples.
   for part in drawing.parts_of("money") {
-    expect contrast(drawing.first_mark(part), slate_colour(drawing)) >= least_contrast
-    expect_narrow_margin(drawing, part.marks[0])
+    expect contrast(drawing.first_shape(part), slate_colour(drawing)) >= least_contrast
+    expect_narrow_margin(drawing, part.shapes[0])
   }
 
   var lines = List<Band>()
   for flow in seen.flows() {
-    ink = ink_of(drawing, flow.mark)
-    mark = drawing.marks[ink]
+    ink = ink_of(drawing, flow.shape)
+    shape = drawing.shapes[ink]
     expect_in_view(
       drawing,
       layers,
@@ -188,7 +188,7 @@ pub fn expect_visible(drawing: Drawing, seen: Forest) {
     )
     expect_plain_arrows(drawing, layers, flow)
 
-    line = Band { path: mark.paths[0], width: mark.width }
+    line = Band { path: shape.paths[0], width: shape.width }
     for other in lines {
       expect line.tangle(other, at => seen.truffles.any(truffle => truffle.body.encloses(at)))
         is none
@@ -203,6 +203,6 @@ test "contrast runs from 1 to 21, and a faint stroke has less of it" {
     <svg viewBox='0 0 9 9' fill='none'><path d='M0 0h1' stroke='black'/><path d='M0 0h1' stroke='white'/>
     <path d='M0 0h1' stroke='white' stroke-opacity='.2'/></svg>
     """)
-  expect drawing.marks.map(mark => contrast(mark, colors.rgb(0, 0, 0)).to_fixed(1))
+  expect drawing.shapes.map(shape => contrast(shape, colors.rgb(0, 0, 0)).to_fixed(1))
     == ["1.0", "21.0", "1.7"]
 }

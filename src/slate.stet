@@ -11,7 +11,7 @@ const zoom = 0.55
 const grain_tile = 173.0
 
 // Returns the whole SVG file. `area` is the part of the slate that's inside the frame.
-pub fn document(edit rng: Rng, area: Rect, title: Str, marks: [Html]) -> Text {
+pub fn document(edit rng: Rng, area: Rect, title: Str, shapes: [Html]) -> Text {
   outer = area.grown(frame_width)
   (width, height) = (number(outer.width()), number(outer.height()))
   svg: Html = """
@@ -26,7 +26,7 @@ pub fn document(edit rng: Rng, area: Rect, title: Str, marks: [Html]) -> Text {
     </defs>
     <path d='{outline(outer)}' fill='{chalk.slate}'/>
     <g clip-path='url(#slate)'>
-    {smudges(edit rng, area)}{marks}</g>
+    {smudges(edit rng, area)}{shapes}</g>
     <path d='{outline(area)}' fill='url(#grain)' pointer-events='none'/>
     {frame(edit rng, area)}</svg>
 
@@ -58,29 +58,29 @@ fn grain(edit rng: Rng) -> Html {
 
 // What's left of earlier lessons.
 fn smudges(edit rng: Rng, area: Rect) -> List<Html> {
-  var marks = List<Html>()
+  var shapes = List<Html>()
   for _ in 0..geometry.steps_in(area.width() + area.height(), 110.0) {
     (x, y) = (between(edit rng, area.left, area.right), between(edit rng, area.top, area.bottom))
     place = "translate({number(x)} {number(y)}) rotate({rng.between(-40, 20)})"
-    marks.push(
+    shapes.push(
       "<ellipse transform='{place}' rx='{rng.between(200, 460)}' ry='{rng.between(50, 150)}' fill='url(#dust)'/>\n"
     )
   }
 
-  marks
+  shapes
 }
 
 fn frame(edit rng: Rng, area: Rect) -> List<Html> {
   wood: Html = "<path d='{outline(area.grown(frame_width))}{outline(area)}' fill='#8a6238' fill-rule='evenodd'/>\n"
-  var marks: List<Html> = [wood]
+  var shapes: List<Html> = [wood]
   for _ in 0..7 {
     ring = outline(area.grown(between(edit rng, 3.0, frame_width - 2.0)))
     dashes = List.filled_by(6, _ => "{rng.between(40, 420)}").join(" ")
-    marks.push(
+    shapes.push(
       "<path d='{ring}' stroke='#5c3d1f' stroke-opacity='.45' stroke-width='1.4' stroke-dasharray='{dashes}'/>\n"
     )
   }
 
-  marks.push(chalk.stroke(outline(area), "#2b1c0e", 4.0))
-  marks
+  shapes.push(chalk.stroke(outline(area), "#2b1c0e", 4.0))
+  shapes
 }

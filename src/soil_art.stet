@@ -27,17 +27,17 @@ pub fn draw(edit rng: Rng, edit clearings: Clearings, area: Rect) -> List<Html> 
   earth =
     night_art.ground_line(area) + [point(area.right, area.bottom), point(area.left, area.bottom)]
   soil = Rect { ..area, top: 36.0 }
-  var marks: List<Html> = [chalk.fill(earth, "#3d2614", 0.22)]
+  var shapes: List<Html> = [chalk.fill(earth, "#3d2614", 0.22)]
   for find in Find.all {
     for _ in 0..steps_in(soil.width() * soil.height() / 10_000.0, find.rarity) {
       size = find.size * between(edit rng, 0.8, 1.15)
       at = clearings.find(edit rng, soil, 30.0 * size, if find.is_rare() { 40 } else { 2 })
         else continue
-      marks.push(find.draw(at, size, rng.between(-find.tilt, find.tilt)))
+      shapes.push(find.draw(at, size, rng.between(-find.tilt, find.tilt)))
     }
   }
 
-  marks
+  shapes
 }
 
 fn Find.draw(self, at: Point, size: F64, degrees: Int) -> Html {

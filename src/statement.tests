@@ -53,7 +53,7 @@ fn pence_in(cell: Str) -> Int {
   cell.replace(".", "").to_int() else panic("a figure is a number")
 }
 
-// What hovering over each thread would show, without the marks for thousands.
+// What hovering over each thread would show, without the commas between thousands.
 fn thread_tooltips(svg: Str) -> List<Text> {
   svg.split_text("<title>")
     .map(rest => rest.cut_text("</title>").0.replace(",", ""))

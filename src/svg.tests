@@ -1,13 +1,14 @@
 // Reads an SVG as a viewer would, so that tests can look at what's drawn and not at what was
-// planned. It panics at anything that it doesn't know, since that could move or hide a mark.
+// planned. It panics at anything that it doesn't know, since that could move or hide a shape.
 import colors { Color }
 import html { Tag }
 import ./geometry { Point, Rect, bounds_of, point, polar, sample }
 
 pub data Paint { colour: Color, opacity: F64 }
 
-// One shape, in the picture's own pixels. A gradient or a pattern counts as no paint.
-pub data Mark {
+// A line, an outline or some typeset text, in the picture's own pixels. A gradient or a pattern
+// counts as no paint.
+pub data Shape {
   class: Text,   // that of the part that it's in, if any
   source: Text,  // its path data, or its text if it's typeset
   paths: List<List<Point>>,
@@ -19,19 +20,19 @@ pub data Mark {
   dashes: List<F64>,
 }
 
-// The marks of an element that has a class, or of a label, whose class is "label".
+// The shapes of an element that has a class, or of a label, whose class is "label".
 pub data Part {
   class: Text,
   words: Text,  // its tooltip, or what the label says
-  marks: List<Size> = [],
+  shapes: List<Size> = [],
 }
 
-// `marks` are in the order that they're painted. Nothing shows outside `view`, and the chalk is cut
-// off at `clip`.
+// `shapes` are in the order that they're painted. Nothing shows outside `view`, and the chalk is
+// cut off at `clip`.
 pub data Drawing {
   view: Rect? = none,
   clip: Rect? = none,
-  marks: List<Mark> = [],
+  shapes: List<Shape> = [],
   parts: List<Part> = [],
   washes: List<F64> = [],  // how much each gradient's stop, and the grain, hides of what's under it
 }
@@ -127,8 +128,8 @@ fn Drawing.add(edit self, source: Str, outlines: [List<Point>], style: Style) {
   if outlines.is_empty() or style.is_defined or (style.fill else style.stroke) is none { return }
   paths = outlines.map(path => path.map(at => style.transform.place(at)))
   width = if style.stroke is none { 0.0 } else { style.width * style.transform.x.length() }
-  if style.part is some(part) { @parts[part].marks.push(@marks.size) }
-  @marks.push(Mark {
+  if style.part is some(part) { @parts[part].shapes.push(@shapes.size) }
+  @shapes.push(Shape {
     class: style.part.map(part => @parts[part].class) else "",
     source,
     bounds: bounds_of(paths.join([])).grown(width / 2.0),
@@ -287,7 +288,7 @@ pub fn Drawing.parts_of(self, class: Str) -> List<Part> {
   @parts.filter(part => part.class == class)
 }
 
-pub fn Drawing.first_mark(self, part: Part) -> read Mark { @marks[part.marks[0]] }
+pub fn Drawing.first_shape(self, part: Part) -> read Shape { @shapes[part.shapes[0]] }
 
 // The area in which chalk shows.
 pub fn Drawing.slate(self) -> Rect {
@@ -296,8 +297,8 @@ pub fn Drawing.slate(self) -> Rect {
   clip
 }
 
-// Whether a point is inside a mark's outline, by the even-odd rule.
-pub fn Mark.encloses(self, at: Point) -> Bool {
+// Whether a point is inside a shape's outline, by the even-odd rule.
+pub fn Shape.encloses(self, at: Point) -> Bool {
   if not @bounds.holds(at) { return false }
   var is_in = false
   for path in @paths {
@@ -314,7 +315,7 @@ pub fn Mark.encloses(self, at: Point) -> Bool {
 
 // The box around all of a part's ink.
 pub fn Drawing.bounds(self, part: Part) -> Rect {
-  bounds_of(part.marks.flat_map(mark => @marks[mark].bounds.corners()))
+  bounds_of(part.shapes.flat_map(shape => @shapes[shape].bounds.corners()))
 }
 
 pub fn is_inside(inner: Rect, outer: Rect) -> Bool { inner.corners().all(at => outer.holds(at)) }
@@ -329,14 +330,14 @@ test "a curve bends toward its control point, and the next one mirrors that" {
   expect [wave[2], wave[4], wave[6]] == [(4.0, 4.0), (8.0, 0.0), (12.0, -4.0)]
 }
 
-test "a mark gets the place, scale and paint of the groups around it" {
+test "a shape gets the place, scale and paint of the groups around it" {
   drawing = read("""
     <svg viewBox='0 0 99 99' fill='none'>
     <g aria-label='Tom &amp; Bea' transform='translate(10 20) scale(2)' stroke='red'>
     <path transform='translate(1 0)' d='M0 0h3'/></g><path d='M0 0h1' stroke='blue'/></svg>
     """)
-  expect drawing.parts == [Part { class: "label", words: "Tom & Bea", marks: [0] }]
-  expect drawing.marks[0].bounds == Rect { left: 11.0, top: 19.0, right: 19.0, bottom: 21.0 }
-  expect drawing.marks.map(mark => mark.stroke?.colour)
+  expect drawing.parts == [Part { class: "label", words: "Tom & Bea", shapes: [0] }]
+  expect drawing.shapes[0].bounds == Rect { left: 11.0, top: 19.0, right: 19.0, bottom: 21.0 }
+  expect drawing.shapes.map(shape => shape.stroke?.colour)
     == [colors.rgb(255, 0, 0), colors.rgb(0, 0, 255)]
 }

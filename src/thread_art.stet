@@ -11,22 +11,22 @@ pub data Flow { path: [Point], amount: Pence, colour: Str, tooltip: Text }
 // A margin is wiped clear on each side first, so that at a crossing this one plainly passes over.
 pub fn Flow.draw(self, scale: Scale) -> List<Html> {
   (path, width) = (path_data(@path), scale.pixels(@amount))
-  var marks = List<Html>()
-  marks.push(
+  var shapes = List<Html>()
+  shapes.push(
     "<path class='margin' d='{path}' stroke='{chalk.slate}' stroke-width='{chalk.number(max(width, 2.0) + 7.0)}' stroke-linecap='butt'/>\n"
   )
-  marks.push(
+  shapes.push(
     "<path class='money' d='{path}' stroke='{@colour}' stroke-width='{scale.exact_pixels(@amount)}' stroke-linecap='butt'><title>{@tooltip}</title></path>\n"
   )
 
   // Dots show the way of a thread that's too thin to see, without passing for thickness.
   if width < faint {
-    marks.push(
+    shapes.push(
       "<path class='trail' d='{path}' stroke='{@colour}' stroke-width='2.8' stroke-dasharray='0 5.5'/>\n"
     )
   }
 
-  marks
+  shapes
 }
 
 // Arrows that show which way the money goes. They're cut into a thick flow, and stand out from a

@@ -10,14 +10,14 @@ pub const bark = "#d8c6a5"
 pub fn draw(edit rng: Rng, tree: Tree, foot: Point) -> List<Html> {
   crown = tree.crown.map(at => at.plus(foot))
   bounds = bounds_of(crown)
-  var marks: List<Html> = [chalk.part("trunk", trunk(edit rng, tree, foot, bounds.centre().y))]
-  marks.push(chalk.fill(crown, chalk.slate))
-  marks.push(chalk.fill(crown, tree.colour, 0.16))
-  marks.push(chalk.hatch(edit rng, crown, tree.colour, 10.0, 0.36))
-  if tree.species is not :pine | :willow { marks.append(boughs(edit rng, tree, foot, bounds)) }
-  marks.append(foliage(edit rng, tree, crown))
-  marks.push(chalk.part("crown", [chalk.sketch(edit rng, crown, tree.colour, 3.6)]))
-  marks
+  var shapes: List<Html> = [chalk.part("trunk", trunk(edit rng, tree, foot, bounds.centre().y))]
+  shapes.push(chalk.fill(crown, chalk.slate))
+  shapes.push(chalk.fill(crown, tree.colour, 0.16))
+  shapes.push(chalk.hatch(edit rng, crown, tree.colour, 10.0, 0.36))
+  if tree.species is not :pine | :willow { shapes.append(boughs(edit rng, tree, foot, bounds)) }
+  shapes.append(foliage(edit rng, tree, crown))
+  shapes.push(chalk.part("crown", [chalk.sketch(edit rng, crown, tree.colour, 3.6)]))
+  shapes
 }
 
 fn trunk(edit rng: Rng, tree: Tree, foot: Point, top: F64) -> List<Html> {
@@ -42,7 +42,7 @@ fn trunk(edit rng: Rng, tree: Tree, foot: Point, top: F64) -> List<Html> {
 
 fn boughs(edit rng: Rng, tree: Tree, foot: Point, crown: Rect) -> List<Html> {
   fork = point(foot.x, crown.bottom - crown.height() * 0.04)
-  var marks = List<Html>()
+  var shapes = List<Html>()
   for spread in [-0.33, -0.19, 0.0, 0.19, 0.33] {
     rise = crown.height() * (0.74 - 3.4 * spread * spread + between(edit rng, -0.05, 0.05))
     start = fork.shifted(spread * tree.trunk_width(), 0.0)
@@ -55,17 +55,17 @@ fn boughs(edit rng: Rng, tree: Tree, foot: Point, crown: Rect) -> List<Html> {
     )
     for part in 1..=3 {
       width = tree.trunk_width() * 0.21 / F64(part)
-      marks.push(chalk.line(bough[..bough.size * part / 3], bark, width, 0.8))
+      shapes.push(chalk.line(bough[..bough.size * part / 3], bark, width, 0.8))
     }
   }
 
-  marks
+  shapes
 }
 
 // Scatters leaves, needles or fruit between the middle of the crown and its edge.
 fn foliage(edit rng: Rng, tree: Tree, crown: [Point]) -> List<Html> {
   middle = bounds_of(crown).centre()
-  var marks = List<Html>(), leaves = "", spots = List<Point>()
+  var shapes = List<Html>(), leaves = "", spots = List<Point>()
   for _ in 0..geometry.steps_in(geometry.area_of(crown), 200.0) {
     edge = rng.below(crown.size - 1)
     rim = crown[edge].towards(crown[edge + 1], rng.float())
@@ -73,14 +73,14 @@ fn foliage(edit rng: Rng, tree: Tree, crown: [Point]) -> List<Html> {
     if spots.any(spot => spot.distance(at) < 23.0) { continue }
     spots.push(at)
     if tree.species is :apple and spots.size % 3 == 0 {
-      marks.push(chalk.dot(at, 6.5, "#ffd9d0", 0.9))
+      shapes.push(chalk.dot(at, 6.5, "#ffd9d0", 0.9))
     } else {
       leaves.add("M{chalk.number(at.x)},{chalk.number(at.y)}{leaf(tree.species)}")
     }
   }
 
-  marks.push(chalk.stroke(leaves, tree.colour, 2.2, 0.9))
-  marks
+  shapes.push(chalk.stroke(leaves, tree.colour, 2.2, 0.9))
+  shapes
 }
 
 table leaf(species: Species) -> Str {

@@ -11,25 +11,25 @@ import ./tree_art { bark }
 import ./truffles { Truffle, squareness }
 
 pub fn draw(edit rng: Rng, party: Party, layout: Layout) -> List<Html> {
-  var marks = List<Html>()
-  for stand in layout.stands { marks.push(chalk.part("taproot", taproot(edit rng, stand))) }
+  var shapes = List<Html>()
+  for stand in layout.stands { shapes.push(chalk.part("taproot", taproot(edit rng, stand))) }
   for root in layout.roots {
     outline = tapered(root.path, 6.0 + 0.2 * root.width, 1.6 + 0.12 * root.width)
-    marks.push(chalk.part("root", [chalk.fill(outline, bark, 0.62)]))
+    shapes.push(chalk.part("root", [chalk.fill(outline, bark, 0.62)]))
   }
 
   // The deepest go first, so that a level thread always passes over an upright one.
   for truffle in reverse layout.truffles {
-    marks.append(threads(edit rng, party, layout, truffle))
-    marks.push(chalk.part("truffle", body(edit rng, truffle, layout.colour(truffle.feed.person))))
+    shapes.append(threads(edit rng, party, layout, truffle))
+    shapes.push(chalk.part("truffle", body(edit rng, truffle, layout.colour(truffle.feed.person))))
   }
 
-  for root in layout.roots { marks.push(root_tip(root.path, root.width)) }
+  for root in layout.roots { shapes.push(root_tip(root.path, root.width)) }
   for each in layout.knots {
-    marks.push(chalk.part("knot", knot(edit rng, each, layout.colour(each.person))))
+    shapes.push(chalk.part("knot", knot(edit rng, each, layout.colour(each.person))))
   }
 
-  marks
+  shapes
 }
 
 // A taproot is dull and hatched, so that it can't be mistaken for a thread.
@@ -78,17 +78,17 @@ fn root_tip(path: [Point], width: F64) -> Html {
 
 fn threads(edit rng: Rng, party: Party, layout: Layout, truffle: Truffle) -> List<Html> {
   colour = layout.colour(truffle.feed.person)
-  var marks = List<Html>()
+  var shapes = List<Html>()
   for at, thread in [truffle.feed] + truffle.shares {
     is_feed = at == 0
     tooltip = "{truffle.what}: {party.names[thread.person]} {if is_feed { "paid" } else { "had" }} {party.currency.format(thread.amount)}"
     flow = Flow { path: thread.path, amount: thread.amount, colour, tooltip }
-    marks.append(flow.draw(layout.scale))
-    marks.push(flow.fuzz(edit rng, layout.scale))
-    if is_feed { marks.push(flow.arrows(layout.scale, 64.0)) }
+    shapes.append(flow.draw(layout.scale))
+    shapes.push(flow.fuzz(edit rng, layout.scale))
+    if is_feed { shapes.push(flow.arrows(layout.scale, 64.0)) }
   }
 
-  marks
+  shapes
 }
 
 fn body(edit rng: Rng, truffle: Truffle, colour: Str) -> List<Html> {
@@ -99,7 +99,7 @@ fn body(edit rng: Rng, truffle: Truffle, colour: Str) -> List<Html> {
     rim(truffle, t * tau, lumps - 3.0 + 3.5 * (t * pi * F64(warts)).sin().abs())
   })
 
-  var marks: List<Html> = [
+  var shapes: List<Html> = [
     chalk.fill(outline, "#2a211d"),
     chalk.fill(outline, colour, 0.13),
     chalk.sketch(edit rng, outline, colour, 3.0),
@@ -107,11 +107,11 @@ fn body(edit rng: Rng, truffle: Truffle, colour: Str) -> List<Html> {
   for _ in 0..warts * 3 {
     at = rim(truffle, between(edit rng, 0.0, tau), between(edit rng, -13.0, -1.0))
     if truffle.label.bounds().grown(8.0).holds(at) { continue }
-    marks.push(chalk.dot(at, between(edit rng, 0.9, 2.5), colour, 0.65))
+    shapes.push(chalk.dot(at, between(edit rng, 0.9, 2.5), colour, 0.65))
   }
 
-  marks.push(truffle.label.draw(chalk.white))
-  marks
+  shapes.push(truffle.label.draw(chalk.white))
+  shapes
 }
 
 // The point on a truffle's rim at this angle, moved outward by `swell`.

@@ -10,12 +10,12 @@ import ./party { Party, Person }
 import ./picture
 import ./settle { Repayment }
 import ./sight
-import ./svg { Drawing, Mark, Part, is_inside }
+import ./svg { Drawing, Shape, Part, is_inside }
 
-// Whether any of a mark's lines or edges comes within a pixel of the box.
-fn crosses(mark: Mark, box: Rect) -> Bool {
-  mark.bounds.grown(2.0).overlaps(box)
-    and mark.paths.any(path => Band { path, width: mark.width }.touches(box))
+// Whether any of a shape's lines or edges comes within a pixel of the box.
+fn crosses(shape: Shape, box: Rect) -> Bool {
+  shape.bounds.grown(2.0).overlaps(box)
+    and shape.paths.any(path => Band { path, width: shape.width }.touches(box))
 }
 
 // This covers every label, including the title and the key. Not even scenery may cross one, unless
@@ -23,17 +23,17 @@ fn crosses(mark: Mark, box: Rect) -> Bool {
 fn expect_clear_labels(drawing: Drawing) {
   flows = drawing.parts_of("money") + drawing.parts_of("trail")
   for label in drawing.parts_of("label") {
-    first = label.marks.first() else continue
+    first = label.shapes.first() else continue
     box = drawing.bounds(label)
     expect is_inside(box, drawing.slate())
     for flow in flows {
-      if crosses(drawing.first_mark(flow), box) { panic("'{flow.words}' crosses '{label.words}'") }
+      if crosses(drawing.first_shape(flow), box) { panic("'{flow.words}' crosses '{label.words}'") }
     }
 
-    for at, mark in reverse drawing.marks {
-      if not mark.bounds.grown(2.0).overlaps(box) or label.marks.has(at) { continue }
-      if crosses(mark, box) { panic("a mark at {mark.bounds} crosses '{label.words}'") }
-      if mark.fill is some(paint) and mark.encloses(box.centre()) {
+    for at, shape in reverse drawing.shapes {
+      if not shape.bounds.grown(2.0).overlaps(box) or label.shapes.has(at) { continue }
+      if crosses(shape, box) { panic("a shape at {shape.bounds} crosses '{label.words}'") }
+      if shape.fill is some(paint) and shape.encloses(box.centre()) {
         if at > first { panic("'{label.words}' is painted over") }
         if paint.opacity == 1.0 { break }
       }
@@ -171,12 +171,12 @@ fn expect_cords_in_place(drawing: Drawing, seen: Forest) {
     box = drawing.bounds(label_starting(drawing, cord.tooltip))
     over = Rect.around(point(box.centre().x, box.top - 100.0), 40.0, 200.0)
     depths = seen.cords.filter_map(each => {
-      spots = drawing.marks[each.mark].paths[0].filter(at => over.holds(at))
-      (try spots.map(at => at.y).max(), each.mark)
+      spots = drawing.shapes[each.shape].paths[0].filter(at => over.holds(at))
+      (try spots.map(at => at.y).max(), each.shape)
     })
 
-    expect depths.max()?.1 == cord.mark
-    top = geometry.bounds_of(drawing.marks[cord.mark].paths[0]).top
+    expect depths.max()?.1 == cord.shape
+    top = geometry.bounds_of(drawing.shapes[cord.shape].paths[0]).top
     expect seen.truffles.all(truffle => truffle.body.bounds.bottom < top)
   }
 }
@@ -186,7 +186,7 @@ fn expect_sugar_on_cords(drawing: Drawing, seen: Forest) {
   strung = drawing.parts_of("sugar").map(cube => {
     centre = drawing.bounds(cube).centre()
     seen.cords.find_where(
-      cord => bands.heading_near(drawing.marks[cord.mark].paths[0], centre, 1.0) is not none
+      cord => bands.heading_near(drawing.shapes[cord.shape].paths[0], centre, 1.0) is not none
     ) else panic("a cube is on a cord")
   })
 

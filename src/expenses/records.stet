@@ -62,7 +62,8 @@ fn is_blank(cells: [Text]) -> Bool {
 
 const separators: List<csv.Separator> = [',', ';', '\t', '|']
 
-// Only the header can be trusted to show this, since lists of names are full of the other marks.
+// Only the header can be trusted to show this, since lists of names are full of the other
+// separators.
 fn separator_of(text: Str) -> csv.Separator {
   separators.min_by(separator => -headings_found(text, separator)) else panic("there are four")
 }
