@@ -1,4 +1,4 @@
-const header = "what,amount,paid by,shared by\n"
+import ./sheets { header, party_from }
 
 fn shares(party: Party, bill: Int) -> List<Text> {
   party.bills[bill].shares.map(share => "{party.names[share.person]} {share.amount}")
@@ -203,7 +203,7 @@ const list_separators = ";_, _|_\n_\r_\r\n_\u{b}_\u{c}_\u{85}_\u{2028}_\u{2029}_
 const list_words = " and _, and _ AND _ & _&_+_ + _/_ / _ plus _ with "
 
 fn names_read(payer: Str, sharers: Str) -> List<Text> {
-  read(header + "Wine,30,\"{payer}\",\"{sharers}\"").names
+  party_from("Wine,30,\"{payer}\",\"{sharers}\"").names
 }
 
 test "however two people are listed, they're never taken for one" (a: Mention, b: Mention) {
@@ -456,7 +456,7 @@ test "a phrase that leaves someone out suggests x0" {
 
 // What each sharer of the last bill is charged.
 fn charges(rows: Str, guests: Guests = Guests.new()) -> List<Text> {
-  party = read(header + rows, guests)
+  party = party_from(rows, guests)
   shares(party, party.bills.size - 1).sorted()
 }
 

@@ -2,8 +2,8 @@
 import unicode
 import server/scenarios { CommandResult, run_command, start_command }
 import ./money
+import ./sheets { header }
 
-const header = "what,amount,paid by,shared by\n"
 const picnic = header + "Cheese,£30,Ann,everyone\nCider,£5,Bob,Cy\n"
 const picnic_repayments = "Cy pays Ann £15.00\nBob pays Ann £5.00\n"
 

@@ -1,8 +1,8 @@
 // Reads the finished SVG back, to check that the money in it is the money in the file.
-import ./expenses
 import ./invent
 import ./party { Bill }
 import ./settle
+import ./sheets { party_from }
 
 data Stroke { tooltip: Text, colour: Text, width: F64, path: Text }
 
@@ -20,10 +20,6 @@ fn money_strokes(svg: Str) -> List<Stroke> {
 }
 
 fn svg_of(party: Party) -> Text { draw(party, settle.repayments(party), "Test", 0) }
-
-fn svg_of_rows(rows: Str) -> Text {
-  svg_of(expenses.read("what,amount,paid by,shared by\n{rows}"))
-}
 
 test "each thread is drawn where it was laid, in its payer's colour, and all on one scale" {
   party = invent.party(each(0..5))
@@ -54,7 +50,7 @@ test "each thread is drawn where it was laid, in its payer's colour, and all on 
 }
 
 test "whatever enters a truffle leaves it" {
-  strokes = money_strokes(svg_of_rows("Cheese,10,Ann,Ann;Bob;Cy"))
+  strokes = money_strokes(svg_of(party_from("Cheese,10,Ann,Ann;Bob;Cy")))
     .filter(each => each.tooltip.starts_with("Cheese"))
   expect strokes.map(each => (each.tooltip, each.width)).sorted_by(each => each.0) == [
     ("Cheese: Ann had 3.34", 14.696),
@@ -65,7 +61,7 @@ test "whatever enters a truffle leaves it" {
 }
 
 test "a thread that's too thin to see keeps its thickness, and gets a trail of dots" {
-  svg = svg_of_rows("Villa,6000,Ann,Ann\nSweet,0.01,Bob,Bob")
+  svg = svg_of(party_from("Villa,6000,Ann,Ann\nSweet,0.01,Bob,Bob"))
   expect money_strokes(svg)
       .filter(each => each.tooltip.starts_with("Sweet"))
       .map(each => each.width)
@@ -84,7 +80,7 @@ test "names and bills can't add markup" {
 }
 
 test "the labels say who paid, who owes and who pays whom" {
-  svg = svg_of_rows("Cheese,£30,Ann,Ann;Bob\nTea,£2,Cy,Cy")
+  svg = svg_of(party_from("Cheese,£30,Ann,Ann;Bob\nTea,£2,Cy,Cy"))
   words = each(
     "Ann paid £30.00",
     "Bob paid £0.00",
@@ -98,16 +94,15 @@ test "the labels say who paid, who owes and who pays whom" {
 }
 
 test "the key shows round amounts on the same scale" {
-  samples =
-    money_strokes(svg_of_rows("Cheese,£100,Ann,Bob")).filter(each => each.tooltip.starts_with("£"))
+  samples = money_strokes(svg_of(party_from("Cheese,£100,Ann,Bob")))
+    .filter(each => each.tooltip.starts_with("£"))
   expect samples.map(each => (each.tooltip, each.width))
     == [("£10.00", 4.4), ("£20.00", 8.8), ("£50.00", 22.0)]
 }
 
 test "most of the picture is underground, for the smallest party and the largest amount" {
-  svg = svg_of_rows(
-    each("Tea,0,Ann,Ann", "Tea,0.01,Ann,Bob", "Moon,92233720368547758.07,Ann,Ann;Bob")
-  )
+  rows = each("Tea,0,Ann,Ann", "Tea,0.01,Ann,Bob", "Moon,92233720368547758.07,Ann,Ann;Bob")
+  svg = svg_of(party_from(rows))
   view = text_between(svg, "viewBox='", "'").words().filter_map(each => each.to_float())
   expect -view[1] < view[3] / 2.0
 }

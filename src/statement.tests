@@ -4,12 +4,9 @@ import ./invent
 import ./parties { Headcount, Purchases, party_named }
 import ./picture
 import ./settle
+import ./sheets { header, party_from }
 
-const header = "what,amount,paid by,shared by\n"
-
-fn lines_for(rows: Str) -> List<Text> {
-  write(expenses.read(header + rows)).lines().map(line => "{line}")
-}
+fn lines_of(party: Party) -> List<Text> { write(party).lines().map(line => "{line}") }
 
 test "a cell is quoted only if it holds a comma or a quote" {
   (what, cell) = each(
@@ -20,25 +17,25 @@ test "a cell is quoted only if it holds a comma or a quote" {
     ("\u{feff}Tea", "\u{feff}Tea"),
     ("=1+1", "=1+1"),
   )
-  expect lines_for("{what},3,Ann,Ann")[1] == "{cell},3.00,Ann,3.00"
+  expect lines_of(party_from("{what},3,Ann,Ann"))[1] == "{cell},3.00,Ann,3.00"
 }
 
 test "a name with a quote is quoted, as a heading and as a payer" {
-  expect lines_for(`Tea,3,"Jo ""B""",`)[..2]
+  expect lines_of(party_from(`Tea,3,"Jo ""B""",`))[..2]
     == [`what,amount,paid by,"Jo ""B"""`, `Tea,3.00,"Jo ""B""",3.00`]
 }
 
 test "a description can't hide the repayments with an escape" {
-  expect lines_for("Tea\u{1b}[8m,3,Ann,Ann")[1] == "Tea\u{fffd}[8m,3.00,Ann,3.00"
+  expect lines_of(party_from("Tea\u{1b}[8m,3,Ann,Ann"))[1] == "Tea\u{fffd}[8m,3.00,Ann,3.00"
 }
 
 test "a share that rounds to nothing is 0.00, and a payer who had none has an empty cell" {
-  expect lines_for("Sweet,0.01,Ann,Bob; Cy")[1] == "Sweet,0.01,Ann,,0.01,0.00"
+  expect lines_of(party_from("Sweet,0.01,Ann,Bob; Cy"))[1] == "Sweet,0.01,Ann,,0.01,0.00"
 }
 
 test "the largest amount is exact" {
   moon = "92233720368547758.07"
-  expect lines_for("Moon,{moon},Ann,Bob")[1..] == [
+  expect lines_of(party_from("Moon,{moon},Ann,Bob"))[1..] == [
     "Moon,{moon},Ann,,{moon}",
     "Had,{moon},,0.00,{moon}",
     "Paid,{moon},,{moon},0.00",
@@ -127,7 +124,7 @@ test "any statement is known again" (names: Names, purchases: Purchases) {
 
 test "a statement is known though it has the header of expenses, or bills named like totals" {
   rows = "Had,1,{each("Shared by", "Sharers", "Amount")},\nPaid,2,Ann,\nBalance,3,Ann,\n"
-  file = write(expenses.read(header + rows))
+  file = write(party_from(rows))
   expect is_known(file)
   expect expenses.read(file) fails expenses.Problem { .. }
 }

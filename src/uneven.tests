@@ -2,6 +2,7 @@
 import ./division { Portions }
 import ./expenses { Problem }
 import ./guests { Guests }
+import ./sheets { header }
 
 const names: List<Text> = ["Ann", "Max 2", "Malcolm X", "50 Cent"]
 
@@ -107,7 +108,7 @@ fn Meal.split(self, party: Map<Friend, Int>, edit odd_pennies: [Int]) -> Map<Fri
 
 // Reads the meals that can be split, and then each of the others as a last line.
 fn expect_split_as_modelled(meals: [Meal], party: Map<Friend, Int>, start: Str, guests: Guests) {
-  var sheet = "what,amount,paid by,shared by\n{start}", odd_pennies = [0; 4]
+  var sheet = header + start, odd_pennies = [0; 4]
   for meal in meals {
     owed = meal.split(party, edit odd_pennies) else {
       line = sheet.lines().size + 1

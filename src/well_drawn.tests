@@ -9,6 +9,7 @@ import ./parties { Headcount, Purchase, Purchases, Wording, party_named }
 import ./party { Party, Person }
 import ./picture
 import ./settle { Repayment }
+import ./sheets { party_from }
 import ./sight
 import ./svg { Drawing, Shape, Part, is_inside }
 
@@ -229,8 +230,6 @@ fn numbered_party(people: Int, name: Wording, purchases: [Purchase]) -> Party {
   party_named(List.filled_by(people, person => "{name.text}{person}"), purchases)
 }
 
-fn party_from(rows: Str) -> Party { expenses.read("what,amount,paid by,shared by\n{rows}") }
-
 test "any party is well drawn" (
   people: Headcount,
   name: Wording,
@@ -325,7 +324,7 @@ test "a crowd is well drawn, with more payers than there are chalks in the box" 
 
 test "a guest whom the file never names has a tree" {
   guests = expenses.read_guest_list("Dev; Bob; Ann")
-  party = expenses.read("what,amount,paid by,shared by\nTea,4,ann,{each("bob", "")}", guests)
+  party = party_from("Tea,4,ann,{each("bob", "")}", guests)
   expect party.names == ["Dev", "Bob", "Ann"]
   expect_well_drawn(party)
 }
