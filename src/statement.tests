@@ -5,6 +5,7 @@ import ./parties { Headcount, Purchases, party_named }
 import ./picture
 import ./settle
 import ./sheets { header, party_from }
+import ./svg { Drawing }
 
 fn lines_of(party: Party) -> List<Text> { write(party).lines().map(line => "{line}") }
 
@@ -51,10 +52,10 @@ fn pence_in(cell: Str) -> Int {
 }
 
 // What hovering over each thread would show, without the commas between thousands.
-fn thread_tooltips(svg: Str) -> List<Text> {
-  svg.split_text("<title>")
-    .map(rest => rest.cut_text("</title>").0.replace(",", ""))
-    .filter(tooltip => tooltip.contains(": "))
+fn thread_tooltips(drawing: Drawing) -> List<Text> {
+  drawing.parts
+    .filter(part => part.class != "label" and part.words.contains(": "))
+    .map(part => part.words.replace(",", ""))
 }
 
 // Reads the finished statement back, and holds it to the finished picture and the repayments.
@@ -78,7 +79,8 @@ fn expect_true_statement(party: Party) {
   }
 
   repayments = settle.repayments(party)
-  expect threads.sorted() == thread_tooltips(picture.draw(party, repayments, "", 0)).sorted()
+  drawing = svg.read(picture.draw(party, repayments, "", 0))
+  expect threads.sorted() == thread_tooltips(drawing).sorted()
 
   for person, name in names {
     had = bills.sum(row => pence_in(row[3 + person]))
