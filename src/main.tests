@@ -11,6 +11,15 @@ fn with_tool(scene: fn()) {
   scenarios.run(main, autostart: false, files: [("picnic.csv", picnic)], scene)
 }
 
+// The sheet is refused with this message, and no picture or statement is printed or saved.
+fn expect_refused(sheet: Str, message: Str, options: Str = "") {
+  for output in ["", "-o out", "--statement", "--statement -o out"] {
+    expect run_command("- {options} {output}", input: sheet)
+      == CommandResult { exit_code: 1, stderr: "underground: {message}\n" }
+    expect scenarios.read_file("out") is none
+  }
+}
+
 test "the repayments are listed" with scenarios {
   with_tool(() => {
     expect run_command("picnic.csv").stderr == picnic_repayments
@@ -22,11 +31,7 @@ test "the repayments are listed" with scenarios {
 
 test "a mistake is reported, with an exit code" with scenarios {
   with_tool(() => {
-    expect run_command("-", input: header + "Tea,lots,Ann,Bob") == CommandResult {
-      exit_code: 1,
-      stderr: "underground: line 2: 'lots' isn't an amount such as 12.50\n",
-    }
-
+    expect_refused(header + "Tea,lots,Ann,Bob", "line 2: 'lots' isn't an amount such as 12.50")
     scenarios.write_file("latin.csv", concat([header, "Tea,", [0xa3], "1,Ann,Bob\n"]))
     expect run_command("latin.csv")
       == CommandResult { exit_code: 1, stderr: "underground: line 2: the file isn't UTF-8 text\n" }
@@ -75,17 +80,30 @@ test "the picture never replaces the expenses, and a failed save is reported" wi
   })
 }
 
-test "no sheet is lost to a picture, whatever is in it and wherever the party comes from" (
-  rest: List<u8>,
-) with scenarios {
-  sheet = concat([each(picnic, "\u{feff}{header}", "Our holiday\n"), rest])
+// The option that asks for each, and what it says of a file that it won't replace.
+table Product | option: Str   | refusal: Str {
+  picture     | ""            | "the picture would overwrite a file that isn't an SVG"
+  statement   | "--statement" | "the statement would overwrite a file that isn't a statement or an SVG"
+}
+
+// The sheet is kept wherever the party comes from.
+fn expect_kept(sheet: [u8], product: Product) {
   source = each("trip.csv", "-", "picnic.csv", "--seed 7")
   with_tool(() => {
     scenarios.write_file("trip.csv", sheet)
-    outcome = run_command("{source} -o trip.csv", input: sheet)
-    expect outcome.exit_code == 2
+    expect run_command("{source} {product.option} -o trip.csv", input: sheet)
+      == CommandResult { exit_code: 2, stderr: "underground: {product.refusal}\n" }
     expect scenarios.read_file_bytes("trip.csv") == sheet
   })
+}
+
+test "no sheet is lost to a picture, whatever is in it" (rest: List<u8>) with scenarios {
+  expect_kept(concat([each(picnic, "\u{feff}{header}", "Our holiday\n"), rest]), :picture)
+}
+
+test "no sheet is lost to a statement, whatever is in it" (rest: List<u8>) with scenarios {
+  start = each(picnic, "\u{feff}{header}", "what,amount,paid by,Ann,Bob\n")
+  expect_kept(concat([start, rest]), :statement)
 }
 
 test "an earlier picture, or an empty file, is replaced" with scenarios {
@@ -114,16 +132,21 @@ test "a currency column may have blanks, and doesn't change the sign" with scena
   })
 }
 
-test "a second currency, an amount for a name, or a stranger leaves no picture" with scenarios {
-  (options, sheet) = each(
-    ("", currency_header + "Taxi,30,GBP,Ann,everyone\nRamen,3000,JPY,Bob,everyone\n"),
-    ("", header + "Cake,£12,Bob,everyone\nVilla,£1,250.00,Ann\n"),
-    ("--guests 'Ann; Bob'", picnic),
-  )
+test "a second currency leaves no picture" with scenarios {
   with_tool(() => {
-    outcome = run_command("- -o trip.svg {options}", input: sheet)
-    expect outcome.exit_code == 1 and outcome.stderr.starts_with("underground: line 3: ")
-    expect outcome.stdout == "" and scenarios.read_file("trip.svg") is none
+    expect_refused(
+      currency_header + "Taxi,30,GBP,Ann,everyone\nRamen,3000,JPY,Bob,everyone\n",
+      "line 3: this bill is in 'JPY', but an earlier one is in 'GBP'",
+    )
+  })
+}
+
+test "an amount for a name leaves no picture" with scenarios {
+  with_tool(() => {
+    expect_refused(
+      header + "Cake,£12,Bob,everyone\nVilla,£1,250.00,Ann\n",
+      "line 3: '250.00' is an amount, and can't be a name",
+    )
   })
 }
 
@@ -134,13 +157,13 @@ test "Rene and René each keep their own money" with scenarios {
   })
 }
 
-test "with a guest list, a typo doesn't become a guest" with scenarios {
+test "with a guest list, neither a stranger nor a typo becomes a guest" with scenarios {
+  (list, sheet, name) = each(
+    ("Ann; Bob", picnic, "Cy"),
+    ("Ann; Bob; Chloé", header + "Villa,£900,Ann,everyone\nTea,£12,Chloé,Chloe; Bob\n", "Chloe"),
+  )
   with_tool(() => {
-    sheet = header + "Villa,£900,Ann,everyone\nTea,£12,Chloé,Chloe; Bob\n"
-    expect run_command("- --guests 'Ann; Bob; Chloé'", input: sheet) == CommandResult {
-      exit_code: 1,
-      stderr: "underground: line 3: 'Chloe' isn't on the guest list\n",
-    }
+    expect_refused(sheet, "line 3: '{name}' isn't on the guest list", "--guests '{list}'")
   })
 }
 
@@ -183,12 +206,13 @@ test "the guests are billed for their shares, and the first stranger is refused"
   }
 
   with_tool(() => {
-    outcome = run_command("- --guests '{names_of(guests)}'", input: sheet)
+    list = "--guests '{names_of(guests)}'"
     if refusal is some(message) {
-      expect outcome == CommandResult { exit_code: 1, stderr: "underground: {message}\n" }
+      expect_refused(sheet, message, list)
       return
     }
 
+    outcome = run_command("- {list}", input: sheet)
     expect outcome.exit_code == 0
     for each, name in friends {
       expect pence_repaid_to(name, outcome.stderr) == owed[each]
@@ -305,11 +329,7 @@ test "a bill that can't be split leaves no picture" with scenarios {
       "line 3: 'Bob 60%' can't be a name; write portions as in 'Bob x2', or an exact amount as in 'Bob = £40'",
     ),
   )
-  with_tool(() => {
-    expect run_command("- -o trip.svg", input: header + rows)
-      == CommandResult { exit_code: 1, stderr: "underground: {message}\n" }
-    expect scenarios.read_file("trip.svg") is none
-  })
+  with_tool(() => expect_refused(header + rows, message))
 }
 
 const villa = header + "Villa,£1700,Ann,Ann x7; Bob x7; Cy x3\nTea,£3,Bob,Bob\n"
@@ -403,16 +423,13 @@ test "an invented party has a statement, and the same repayments as its picture"
   })
 }
 
-test "a mistake leaves no statement, and a failed save is reported" with scenarios {
+test "a mistake leaves no statement" with scenarios {
   sheet = header + "Tea,£3,Bob,Bob\nCake,lots,Ann,everyone\n"
-  out = each("", "-o owed.csv")
-  with_tool(() => {
-    expect run_command("- --statement {out}", input: sheet) == CommandResult {
-      exit_code: 1,
-      stderr: "underground: line 3: 'lots' isn't an amount such as 12.50\n",
-    }
+  with_tool(() => expect_refused(sheet, "line 3: 'lots' isn't an amount such as 12.50"))
+}
 
-    expect scenarios.read_file("owed.csv") is none
+test "a statement that can't be saved is reported" with scenarios {
+  with_tool(() => {
     unsaved = run_command("picnic.csv --statement -o nowhere/owed.csv")
     expect unsaved.exit_code == 3
     expect unsaved.stderr.starts_with("underground: the statement wasn't written: ")
@@ -441,22 +458,6 @@ test "a late receipt's statement replaces the earlier one, though it has other p
   })
 }
 
-test "no sheet is lost to a statement, whatever is in it and wherever the party comes from" (
-  rest: List<u8>,
-) with scenarios {
-  sheet = concat([each(picnic, "\u{feff}{header}", "what,amount,paid by,Ann,Bob\n"), rest])
-  source = each("trip.csv", "-", "picnic.csv", "--seed 7")
-  with_tool(() => {
-    scenarios.write_file("trip.csv", sheet)
-    expect run_command("{source} --statement -o trip.csv", input: sheet) == CommandResult {
-      exit_code: 2,
-      stderr: "underground: the statement would overwrite a file that isn't a statement or an SVG\n",
-    }
-
-    expect scenarios.read_file_bytes("trip.csv") == sheet
-  })
-}
-
 test "an earlier statement isn't lost to a picture, or to a mistake" with scenarios {
   (arguments, exit_code, message) = each(
     ("picnic.csv", u8(2), "the picture would overwrite a file that isn't an SVG"),
@@ -472,17 +473,14 @@ test "an earlier statement isn't lost to a picture, or to a mistake" with scenar
 }
 
 test "expenses that are pasted through tee aren't replaced" with scenarios {
-  (option, message) = each(
-    ("", "the picture would overwrite a file that isn't an SVG"),
-    ("--statement", "the statement would overwrite a file that isn't a statement or an SVG"),
-  )
+  product = each(Product.all)
   with_tool(() => {
-    tool = start_command("- {option} -o new.csv")
+    tool = start_command("- {product.option} -o new.csv")
     expect tool.wait_for_exit(1s) is none
     tool.type_text(picnic)
     scenarios.write_file("new.csv", picnic)
     tool.close_input()
-    expect tool.wait_for_exit(1m) == 2 and tool.stderr() == "underground: {message}\n"
+    expect tool.wait_for_exit(1m) == 2 and tool.stderr() == "underground: {product.refusal}\n"
     expect scenarios.read_file("new.csv") == picnic
   })
 }
@@ -514,15 +512,6 @@ test "no sheet is lost, whenever it reaches the file and whatever was there befo
     expect tool.wait_for_exit(1m) == 2
     expect scenarios.read_file_bytes("out") == sheet
   })
-}
-
-// The file is refused with this message, and no picture or statement is printed or saved.
-fn expect_refused(sheet: Str, message: Str) {
-  for options in ["", "-o out", "--statement", "--statement -o out"] {
-    expect run_command("- {options}", input: sheet)
-      == CommandResult { exit_code: 1, stderr: "underground: {message}\n" }
-    expect scenarios.read_file("out") is none
-  }
 }
 
 test "sharers who are typed one to a cell aren't dropped" with scenarios {
