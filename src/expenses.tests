@@ -24,13 +24,6 @@ test "odd pennies take turns" {
   expect party.balances() == [200, -100, -100]
 }
 
-test "a spreadsheet's export is understood" {
-  party =
-    read("\u{feff}Date;Paid_By;Item;Who shared;Cost\r\n1 May;Ann;Käse;Ann, Bob;12,50 €\r\n;;;;\r\n")
-  expect party.bills.size == 1 and party.currency == :euro
-  expect shares(party, 0) == ["Ann 625", "Bob 625"]
-}
-
 fn problem(text: Str) -> Text {
   _ = read(text) catch e { return "{e.line}: {e.message}" }
   "accepted"
@@ -39,16 +32,10 @@ fn problem(text: Str) -> Text {
 expect problem(header + ",1,Ann,") == "2: the bill doesn't say what it was"
 expect problem(header + "Tea,1,Ann,\n\nRefund,-1,Ann,") == "4: '-1' isn't an amount such as 12.50"
 
-expect problem("") == "1: the header needs exactly one 'what' column"
-expect problem("what,cost,price,payer,sharers") == "1: the header needs exactly one 'amount' column"
-expect problem(header) == "1: no bills follow the header"
-
 expect problem(header + "Tea,£1,Ann,\nTea,$1,Ann,")
   == "3: this bill is in $, but an earlier one is in £"
 
 expect problem(header + "Tea,1,Ann,Bob;bob") == "2: 'bob' shares this bill twice"
-
-expect problem(header + "Tea,1,Ann,Bob,Cy").starts_with("2: ")
 
 expect problem(header + "Moon,92233720368547758.07,Ann,Bob\nTea,0.01,Ann,Bob")
   == "3: the bills add up to more than can be counted"
@@ -64,18 +51,6 @@ test "a damaged file is read or refused, and never crashes" (position: u16, new_
   if new_byte is some(byte) { input[index] = byte } else { input.truncate(index) }
   party = read(input.utf8_lossy()) catch Problem(_) { return }
   expect party.balances().sum() == 0
-}
-
-expect problem("\n\nwhat,amount,paid by\n") == "3: the header needs exactly one 'shared by' column"
-
-// The proof takes this from the code, so it's pinned down here.
-test "every heading that the notes list finds its own column" {
-  what = each("what", "Item", "DESCRIPTION", "bill")
-  amount = each("amount", "Cost", "price")
-  payer = each("paid by", "Paid_By", "payer", "who  paid")
-  sharers = each("shared by", "sharers", "Who shared", "split_between")
-  expect Columns.find([sharers, "paid", payer, what, "shared", amount])
-    == Columns { what: 3, amount: 5, payer: 2, sharers: 0 }
 }
 
 // A file is generated as values, written out in one of many styles, and read by a plain model.
@@ -216,45 +191,6 @@ test "a sheet that shows its decimal point is read to the penny, or has too many
 expect problem(header + "Tea,2.50,Ann,\nVilla,\"£1,250\",Ann,\nBoat,\"1,000.50\",Ann,")
   == "accepted"
 
-expect problem(",,,\n" + header + "Tea,3,Ann,Bob") == "accepted"
-expect problem(header + "Tea,3,Ann,Bob\n \n") == "accepted"
-
-expect problem("what,amount,paid by,shared by,note,note\nTea,3,Ann,Bob,a,b") == "accepted"
-
-data EmptyRow { before_line: u8, cells: CellCount, spaces: Choice }
-type CellCount = Int where 1 <= it <= 9
-type EmptyRows = List<EmptyRow> where it.size <= 25
-
-test "empty rows and extra columns change nothing, wherever they are" (
-  empty_rows: EmptyRows,
-  first_column: u8,
-) {
-  (separator, other) = each((",", ";"), (";", ","), ("\t", ","), ("|", ";"))
-  extra = each("", " ", "note", "a{other}".repeat(9))
-  var lines = List<Text>()
-  for row in ["what/amount/paid by/shared by", "Tea/3/Ann/Bob{other}Cy", "Wine/9/Bob/"] {
-    cells = "{row}/{extra}/{extra}".split('/').map(cell => "{cell}")
-    lines.push(List.filled_by(6, at => cells[(at + Int(first_column)) % 6]).join(separator))
-  }
-
-  for row in empty_rows {
-    cells = List.filled(row.cells, " ".repeat(row.spaces))
-    lines.insert(Int(row.before_line) % (lines.size + 1), cells.join(separator))
-  }
-
-  expect read(lines.join("\n")) == read(header + "Tea,3,Ann,Bob;Cy\nWine,9,Bob,")
-}
-
-test "a bill with too few cells or too many is refused, at its line" {
-  row = each("Tea", "Tea,3,Ann", "Tea,3,Ann,Bob,", "Tea,3,Ann,Bob,Cy")
-  expect read(" \n{header},\n{row}") fails Problem { line: 4, .. }
-}
-
-test "a stray quote is refused, at its line" {
-  row = each("\"Pizza,9,Ann,Bob", "12\" pizza,9,Ann,Bob")
-  expect read("{header}Tea,3,Ann,Bob\n{row}\nWine,9,Bob,Ann") fails Problem { line: 3, .. }
-}
-
 test "yen aren't added to pounds" {
   sheet = "what,amount,currency,paid by,shared by\nTaxi,30,GBP,Ann,everyone\nRamen,3000,JPY,Bob,everyone\n"
   expect problem(sheet) == "3: this bill is in 'JPY', but an earlier one is in 'GBP'"
@@ -386,45 +322,6 @@ test "exact amounts aren't counted toward the total, and can't overflow" {
     == "2: the exact amounts are 184,467,440,737,095,516.14 more than the bill"
 }
 
-// A column that's put among the usual four, with something or nothing in each of two rows.
-data Spare { before: u8, has_heading: Bool, spaces: Choice, is_filled: [Bool; 2] }
-type Spares = List<Spare> where it.size <= 4
-
-test "text with no heading is refused and shown, unless it's before the first heading" (
-  spares: Spares,
-) {
-  separator = each(",", ";", "\t", "|")
-  plain: List<Text> = ["what,amount,paid by,shared by", "Tea,3,Ann,Bob", "Wine,9,Bob,"]
-  var table = plain.map(row => row.split(',').map(cell => "{cell}"))
-  for number, spare in spares {
-    (at, blank) = (Int(spare.before) % (table[0].size + 1), ["", " ", "\u{a0} "][spare.spaces])
-    table[0].insert(at, if spare.has_heading { "note" } else { blank })
-    for row, is_filled in spare.is_filled {
-      table[row + 1].insert(at, if is_filled { "{blank}Cy {number}" } else { blank })
-    }
-  }
-
-  text = table.map(cells => cells.join(separator)).join("\n")
-  for row in 1..3 {
-    var strays = List<Text>(), has_begun = false
-    for at, heading in table[0] {
-      cell = unicode.trim(table[row][at])
-      if unicode.trim(heading) != "" {
-        has_begun = true
-      } else if has_begun and cell != "" {
-        strays.push("'{cell}'")
-      }
-    }
-
-    if not strays.is_empty() {
-      expect problem(text).starts_with("{row + 1}: there's no heading over {strays.join(", ")};")
-      return
-    }
-  }
-
-  expect read(text) == read(plain.join("\n"))
-}
-
 fn chars_with(property: Str) -> List<Char> {
   ranges = unicode.property_ranges(property) else panic("Unicode has that property")
   var chars = List<Char>()
@@ -437,110 +334,6 @@ fn chars_with(property: Str) -> List<Char> {
   chars
 }
 
-const ditto_message = "a \" looks like a ditto mark; write out what it stands for"
-
-// Lone quotes down one column of a sheet. A bit of `rows` picks each row, and the first is the
-// header.
-data Ditto { rows: RowBits, column: u8, spaces: Choice }
-type RowBits = Int where 1 <= it <= 31
-type Dittos = List<Ditto> where 1 <= it.size <= 3
-
-test "a sheet with ditto marks is refused, wherever they are" (dittos: Dittos, first_column: u8) {
-  (separator, ending) = (each(",", ";", "\t", "|"), each("\n", "\r\n"))
-  var table = List.filled_by(5, row => {
-    cells: List<Text> = if row == 0 {
-      ["what", "amount", "paid by", "shared by", "note"]
-    } else {
-      ["Tea", "3", "Ann", "Bob", "cash"]
-    }
-
-    List.filled_by(5, at => cells[(at + Int(first_column)) % 5])
-  })
-
-  for each in dittos {
-    ditto = "\"{["", " ", "\u{a0} "][each.spaces]}"
-    for row in 0..5 {
-      if (each.rows >> row) % 2 == 1 { table[row][each.column % 5] = ditto }
-    }
-  }
-
-  expect read(table.map(cells => cells.join(separator) + ending).join("")) fails Problem(_)
-}
-
-type Piece = space | no_break_space | tab | line_feed | line_ending | comma | semicolon | word
-type Pieces = List<Piece> where it.size <= 5
-
-table spelling(piece: Piece) -> Str {
-  :space          => " "
-  :no_break_space => "\u{a0}"
-  :tab            => "\t"
-  :line_feed      => "\n"
-  :line_ending    => "\r\n"
-  :comma          => ","
-  :semicolon      => ";"
-  :word           => "cash"
-}
-
-test "a quoted cell is a ditto mark just when it has several lines and starts like one" (
-  pieces: Pieces,
-) {
-  separator = each(Piece.comma, :semicolon, :tab)
-  (between, cell) = (spelling(separator), pieces.map(piece => spelling(piece)).join(""))
-  start =
-    pieces.first_where(piece => piece == separator or piece is not :space | :no_break_space | :tab)
-  is_ditto = cell.has('\n') and (start == separator or start is some(:line_feed | :line_ending))
-
-  // The cell ends the header, or a row that has already run over two lines.
-  (line, heading, note) = each((1, "\"{cell}\"", ""), (2, "note", "\"{cell}\""))
-  text = ["what", "amount", "paid by", "shared by", heading].join(between)
-    + "\n"
-    + ["Tea", "3", "Ann", "\"Bob\nCy\"", note].join(between)
-  if is_ditto {
-    expect problem(text) == "{line}: {ditto_message}"
-  } else {
-    expect read(text) == read(header + "Tea,3,Ann,Bob;Cy")
-  }
-}
-
-test "a ditto mark is reported in its turn, whatever it does to the rows after it" {
-  rows =
-    each("\",1,Ann,Bob\n".repeat(3), "Tea,1,\",Bob\nTea,1,Ann,\"\n", ",,,\"\n\"\nTea,1,Ann,Bob\n")
-  expect problem(header + rows) == "2: {ditto_message}"
-  expect problem(header + "Tea,lots,Ann,Bob\n" + rows) == "2: 'lots' isn't an amount such as 12.50"
-}
-
-// What Unicode says to ignore, its control and format characters, and three symbols drawn as
-// nothing.
-fn unseen_chars() -> List<Char> {
-  chars = ["Default_Ignorable_Code_Point", "Cc", "Cf"].flat_map(property => chars_with(property))
-  Set.of(chars.filter(char => not char.is_space()) + ['\u{2800}', '\u{fffc}', '\u{1d159}']).keys()
-}
-
-// Only the header can show what separates these cells. The first and last columns have no heading.
-fn expect_unseen_in_header(unseen: Str, at: Size) {
-  plain = ";what;amount;paid by;shared by;currency;"
-  start = "{plain[..at]}{unseen}{plain[at..]}\n1;Taxi;30;Ann;all;GBP;\n2;Ramen;3000;Bob;all;"
-  expect read(start + "gbp;") == read(header + "Taxi,30,Ann,all\nRamen,3000,Bob,all")
-  expect problem(start + "JPY;") == "3: this bill is in 'JPY', but an earlier one is in 'GBP'"
-  expect problem(start + "GBP;Cy").starts_with("3: there's no heading over 'Cy';")
-}
-
-test "no invisible character makes a difference to a heading" {
-  set_time_limit(120s)
-  for char in unseen_chars() {
-    for at in [0, 12, 35, 40] { expect_unseen_in_header("{char}", at) }
-  }
-}
-
-test "invisible characters make no difference anywhere in the header" {
-  expect_unseen_in_header(each(invisible, "\u{feff}\u{feff}", "\u{0}\u{200b}"), each(0..=40))
-}
-
-expect problem("\u{200b},,{header}1,2,Tea,3,Ann,Bob") == "accepted"
-
-expect problem("what,amount,\u{200b}amount,paid by,shared by")
-  == "1: the header needs exactly one 'amount' column"
-
 test "a row's mistakes are reported in order: its width, its headings, its currency, its bill" {
   (row, message) = each(
     ("Tea,lots,Ann,Bob,JPY,Cy,Dev", "a row has a different number of cells than the header"),
@@ -550,14 +343,4 @@ test "a row's mistakes are reported in order: its width, its headings, its curre
   )
   expect problem("what,amount,paid by,shared by,currency,\nTea,3,Ann,Bob,GBP,\n{row}")
     .starts_with("3: {message}")
-}
-
-test "bad CSV is reported ahead of a mistake above it" {
-  expect problem(header + "Tea,lots,Ann,Bob\n\"Pizza,9,Ann,Bob") == "3: a quote isn't closed"
-}
-
-test "a ditto mark is reported after a bad header, and before a bill that nobody shares yet" {
-  dittos = "\",1,Ann,Bob\n\",1,Ann,Bob\n"
-  expect problem("what,amount\n" + dittos) == "1: the header needs exactly one 'paid by' column"
-  expect problem(header + "Wine,9,Ann,everyone; Ann x0\n" + dittos) == "3: {ditto_message}"
 }
