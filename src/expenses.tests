@@ -1,8 +1,44 @@
+// Turning rows into bills. Each part in expenses/ has the tests of its own subject beside it.
 import ./sheets { header, party_from }
+
+// --- Helpers, which the tests in expenses/ share ---
+
+fn problem(text: Str) -> Text {
+  _ = read(text) catch e { return "{e.line}: {e.message}" }
+  "accepted"
+}
 
 fn shares(party: Party, bill: Int) -> List<Text> {
   party.bills[bill].shares.map(share => "{party.names[share.person]} {share.amount}")
 }
+
+// What each sharer of the last bill is charged.
+fn charges(rows: Str, guests: Guests = Guests.new()) -> List<Text> {
+  party = party_from(rows, guests)
+  shares(party, party.bills.size - 1).sorted()
+}
+
+fn names_read(payer: Str, sharers: Str) -> List<Text> {
+  party_from("Wine,30,\"{payer}\",\"{sharers}\"").names
+}
+
+const invisible = "\u{ad}\u{61c}\u{200b}\u{200c}\u{200d}\u{200e}\u{200f}\u{202a}\u{202c}\u{2060}\u{2068}\u{fe0f}\u{feff}"
+
+fn chars_with(property: Str) -> List<Char> {
+  ranges = unicode.property_ranges(property) else panic("Unicode has that property")
+  var chars = List<Char>()
+  for range in ranges.chunks(2) {
+    for code in range[0]..=range[1] {
+      chars.push(Char.of(u32(code)) else panic("it's no surrogate"))
+    }
+  }
+
+  chars
+}
+
+type Choice = Int where 0 <= it <= 2
+
+// --- Rows and bills ---
 
 test "a bill is split between those who are named" {
   party = read(header + "Cheese,£10,Ann,Bob; Cy\nCider,3,Cy,\"Ann, Mary Jo\"\n")
@@ -24,16 +60,8 @@ test "odd pennies take turns" {
   expect party.balances() == [200, -100, -100]
 }
 
-fn problem(text: Str) -> Text {
-  _ = read(text) catch e { return "{e.line}: {e.message}" }
-  "accepted"
-}
-
 expect problem(header + ",1,Ann,") == "2: the bill doesn't say what it was"
 expect problem(header + "Tea,1,Ann,\n\nRefund,-1,Ann,") == "4: '-1' isn't an amount such as 12.50"
-
-expect problem(header + "Tea,£1,Ann,\nTea,$1,Ann,")
-  == "3: this bill is in $, but an earlier one is in £"
 
 expect problem(header + "Tea,1,Ann,Bob;bob") == "2: 'bob' shares this bill twice"
 
@@ -45,6 +73,17 @@ test "a bill has one payer" {
     == "2: a bill needs exactly one payer"
 }
 
+test "a row's mistakes are reported in order: its width, its headings, its currency, its bill" {
+  (row, message) = each(
+    ("Tea,lots,Ann,Bob,JPY,Cy,Dev", "a row has a different number of cells than the header"),
+    ("Tea,lots,Ann,Bob,JPY,Cy", "there's no heading over 'Cy';"),
+    ("Tea,lots,Ann,Bob,JPY,", "this bill is in 'JPY', but an earlier one is in 'GBP'"),
+    ("Tea,lots,Ann,Bob,GBP,", "'lots' isn't an amount such as 12.50"),
+  )
+  expect problem("what,amount,paid by,shared by,currency,\nTea,3,Ann,Bob,GBP,\n{row}")
+    .starts_with("3: {message}")
+}
+
 test "a damaged file is read or refused, and never crashes" (position: u16, new_byte: u8?) {
   var input = concat([header, "\"Cheese, blue\",£1.50,Ann,Bob;Cy\nTea,2,Bob,all\n"])
   index = Int(position) % input.size
@@ -52,6 +91,70 @@ test "a damaged file is read or refused, and never crashes" (position: u16, new_
   party = read(input.utf8_lossy()) catch Problem(_) { return }
   expect party.balances().sum() == 0
 }
+
+// --- Uneven bills ---
+
+expect charges("Villa,£1700,Ann,Ann x7; Bob ×7; Cy X 3") == ["Ann 70000", "Bob 70000", "Cy 30000"]
+
+test "beside everyone, a mark changes only that person's share" {
+  party = read(header + "Wine,35,Ann,Cy x0; everyone; Bob x1.5\nTea,3,Dev,")
+  expect party.names == ["Ann", "Cy", "Bob", "Dev"]
+  expect shares(party, 0) == ["Ann 1000", "Bob 1500", "Dev 1000"]
+  expect shares(party, 1) == ["Ann 75", "Cy 75", "Bob 75", "Dev 75"]
+}
+
+test "a penny for the largest fraction counts as an odd penny for later bills" {
+  cake = "Cake,£1.00,Dev,Cy x4; Bob x2; Ann\n"
+  expect charges(cake) == ["Ann 14", "Bob 29", "Cy 57"]
+  expect charges(cake + "Sweet,£0.01,Dev,Bob; Ann") == ["Ann 1", "Bob 0"]
+  expect charges(cake + cake) == charges(cake)
+}
+
+test "someone who's only named later can be the one who shares a bill" {
+  party = read(header + "Wine,9,Ann,everyone; Ann x0\nTea,1,Bob,Bob")
+  expect shares(party, 0) == ["Bob 900"]
+}
+
+expect charges("Dinner,£100,Ann,everyone; Bob = £40; Cy x0; Dev x0.5")
+  == ["Ann 4000", "Bob 4000", "Dev 2000"]
+
+expect charges("Dinner,40,Ann,Ann; Bob=40; Cy = 0") == ["Ann 0", "Bob 4000", "Cy 0"]
+
+test "an exact amount is read like any amount" {
+  amount = each("1250", "£1,250", "£ 1,250.00", "1.250,0\u{a0}€", "1250,00  €")
+  expect charges("Villa,2000,Ann,\"Bob = {amount},Ann\"") == ["Ann 75000", "Bob 125000"]
+}
+
+test "exact amounts that don't fit their bill are refused, with the difference" {
+  short = "less than the bill, and nobody takes the rest"
+  (sharers, difference) = each(
+    ("Ann = £20; Bob = £26.25", "£3.75 {short}"),
+    ("Ann = 49.99; Bob x0", "£0.01 {short}"),
+    ("everyone; Ann = 20; Bob = 20", "£10.00 {short}"),
+    ("Ann; Bob = 50.01", "£0.01 more than the bill"),
+    ("everyone; Bob = 1050", "£1,000.00 more than the bill"),
+  )
+  expect problem(header + "Dinner,£50,Ann,{sharers}\nTea,1,Bob,")
+    == "2: the exact amounts are {difference}"
+}
+
+test "a bill that can't be split is refused ahead of a later mistake" {
+  rows = "Dinner,50,Ann,{each("Bob = 1", "Bob x0", "everyone; Bob = 51")}\nTea,lots,Bob,"
+  expect read(header + rows) fails Problem { line: 2, .. }
+  expect read(
+    header + "Dinner,50,Ann,all; Ann = 1\nTea,lots,Bob,",
+    read_guest_list("Ann"),
+  ) fails Problem { line: 2, .. }
+}
+
+test "exact amounts aren't counted toward the total, and can't overflow" {
+  most = "92233720368547758.07"
+  expect charges("Moon,{most},Ann,Ann; Bob = {most}") == ["Ann 0", "Bob {Int.max_value()}"]
+  expect problem(header + "Tea,0,Ann,Ann = {most}; Bob = {most}")
+    == "2: the exact amounts are 184,467,440,737,095,516.14 more than the bill"
+}
+
+// --- A model ---
 
 // A file is generated as values, written out in one of many styles, and read by a plain model.
 table Guest | spellings: Str {
@@ -61,8 +164,6 @@ table Guest | spellings: Str {
   zoe       | "Zoë/ZOË/zoe\u{308}"
   allan     | "Allan/allan/ALLAN"
 }
-
-type Choice = Int where 0 <= it <= 2
 
 data Mention { guest: Guest, spelling: Choice }
 type Mentions = List<Mention> where it.size <= 4
@@ -148,199 +249,4 @@ test "any sheet is read as a plain model reads it" (sheet: Sheet, manner: Manner
     expect shares(party, number).sorted()
       == owed.map((guest, pence) => "{first_mentions[guest]} {pence}").sorted()
   }
-}
-
-fn names_read(payer: Str, sharers: Str) -> List<Text> {
-  party_from("Wine,30,\"{payer}\",\"{sharers}\"").names
-}
-
-const invisible = "\u{ad}\u{61c}\u{200b}\u{200c}\u{200d}\u{200e}\u{200f}\u{202a}\u{202c}\u{2060}\u{2068}\u{fe0f}\u{feff}"
-
-test "an unrounded amount with a decimal comma isn't taken for thousands" {
-  expect read(
-    "what;amount;paid by;shared by\nTee;2,50;Ann;Bob\nBenzin;33,333;Ann;Bob"
-  ) fails Problem { line: 3, .. }
-}
-
-type Thousandths = Int where 0 <= it <= 2_000_000
-type Prices = List<Thousandths> where it.size <= 4
-
-test "a sheet that shows its decimal point is read to the penny, or has too many places" (
-  prices: Prices,
-) {
-  point = each(",", ".")
-  var all = copy prices, text = "what;amount;paid by;shared by\n"
-  all.insert(each(0..=prices.size), 2500)
-  for price in all {
-    places = if price % 10 == 0 {
-      (price % 1000 / 10).zero_pad(2)
-    } else {
-      (price % 1000).zero_pad(3)
-    }
-
-    text.add("Tea;{price / 1000}{point}{places} €;Ann;Bob\n")
-  }
-
-  if all.any(price => price % 10 != 0) {
-    expect read(text) fails Problem(_)
-  } else {
-    expect read(text).bills.map(bill => bill.amount * 10) == all.map(price => Int(price))
-  }
-}
-
-expect problem(header + "Tea,2.50,Ann,\nVilla,\"£1,250\",Ann,\nBoat,\"1,000.50\",Ann,")
-  == "accepted"
-
-test "yen aren't added to pounds" {
-  sheet = "what,amount,currency,paid by,shared by\nTaxi,30,GBP,Ann,everyone\nRamen,3000,JPY,Bob,everyone\n"
-  expect problem(sheet) == "3: this bill is in 'JPY', but an earlier one is in 'GBP'"
-}
-
-table Tender | spellings: Str {
-  blank      | "/ /\u{a0}"
-  gbp        | "GBP/gbp/ Gbp\u{a0}"
-  pound      | "£/ £/£ "
-  zloty      | "zł/ZŁ/ Zł"
-}
-
-data CurrencyCell { tender: Tender, spelling: Choice }
-type CurrencyCells = List<CurrencyCell> where 1 <= it.size <= 6
-
-fn CurrencyCell.text(self) -> Str { @tender.spellings.split('/').list()[@spelling] }
-
-test "a currency column changes nothing, or is refused where it first differs" (
-  cells: CurrencyCells,
-  manner: Manner,
-) {
-  heading = each("currency", "CURRENCY", " Currency_")
-  var text = manner.line(["what", "amount", "paid by", "shared by", heading])
-  for cell in cells {
-    text.add("\n" + manner.line(["Tea", "3", "Ann", "Bob", cell.text()]))
-  }
-
-  named = cells.filter(cell => cell.tender != :blank)
-  if cells.find_where(cell => cell.tender != :blank and cell.tender != named[0].tender)
-      is some(at) {
-    (first, other) = (unicode.trim(named[0].text()), unicode.trim(cells[at].text()))
-    expect problem(text)
-      == "{2 * at + 3}: this bill is in '{other}', but an earlier one is in '{first}'"
-  } else {
-    expect read(text) == read(header + "Tea,3,Ann,Bob\n".repeat(cells.size))
-  }
-}
-
-test "every currency column is checked by itself, and no other column is" {
-  start = "currency,what,amount,paid by,shared by,Currency,old currency\nGBP,Tea,£3,Ann,,EUR,USD\n"
-  expect problem(start + "GBP,Tea,3,Ann,,EUR,JPY") == "accepted"
-  expect problem(start + "USD,Tea,$3,Ann,,EUR,USD")
-    == "3: this bill is in 'USD', but an earlier one is in 'GBP'"
-  expect problem(start + "GBP,Tea,3,Ann,,JPY,USD\nJPY,Tea,3,Ann,,EUR,USD")
-    == "3: this bill is in 'JPY', but an earlier one is in 'EUR'"
-}
-
-// What each sharer of the last bill is charged.
-fn charges(rows: Str, guests: Guests = Guests.new()) -> List<Text> {
-  party = party_from(rows, guests)
-  shares(party, party.bills.size - 1).sorted()
-}
-
-expect charges("Villa,£1700,Ann,Ann x7; Bob ×7; Cy X 3") == ["Ann 70000", "Bob 70000", "Cy 30000"]
-
-test "beside everyone, a mark changes only that person's share" {
-  party = read(header + "Wine,35,Ann,Cy x0; everyone; Bob x1.5\nTea,3,Dev,")
-  expect party.names == ["Ann", "Cy", "Bob", "Dev"]
-  expect shares(party, 0) == ["Ann 1000", "Bob 1500", "Dev 1000"]
-  expect shares(party, 1) == ["Ann 75", "Cy 75", "Bob 75", "Dev 75"]
-}
-
-test "a penny for the largest fraction counts as an odd penny for later bills" {
-  cake = "Cake,£1.00,Dev,Cy x4; Bob x2; Ann\n"
-  expect charges(cake) == ["Ann 14", "Bob 29", "Cy 57"]
-  expect charges(cake + "Sweet,£0.01,Dev,Bob; Ann") == ["Ann 1", "Bob 0"]
-  expect charges(cake + cake) == charges(cake)
-}
-
-test "someone who's only named later can be the one who shares a bill" {
-  party = read(header + "Wine,9,Ann,everyone; Ann x0\nTea,1,Bob,Bob")
-  expect shares(party, 0) == ["Bob 900"]
-}
-
-expect charges("Dinner,£100,Ann,everyone; Bob = £40; Cy x0; Dev x0.5")
-  == ["Ann 4000", "Bob 4000", "Dev 2000"]
-
-expect charges("Dinner,40,Ann,Ann; Bob=40; Cy = 0") == ["Ann 0", "Bob 4000", "Cy 0"]
-
-test "an exact amount is read like any amount" {
-  amount = each("1250", "£1,250", "£ 1,250.00", "1.250,0\u{a0}€", "1250,00  €")
-  expect charges("Villa,2000,Ann,\"Bob = {amount},Ann\"") == ["Ann 75000", "Bob 125000"]
-}
-
-test "the rule of one currency covers exact amounts" {
-  expect read(header + "Tea,3,Ann,Ann; Bob = £1").currency == :pound
-  expect problem(header + "Tea,£3,Ann,Ann; Bob = €1")
-    == "2: this share is in €, but an earlier amount is in £"
-  expect problem(header + "Tea,3,Ann,Ann = $2; Bob = €1")
-    == "2: this share is in €, but an earlier amount is in $"
-  expect problem(header + "Tea,3,Ann,Ann; Bob = €1\nTea,£3,Ann,")
-    == "3: this bill is in £, but an earlier one is in €"
-}
-
-test "the rule of one use of commas covers exact amounts, but not portions" {
-  expect problem(header + "Villa,\"2,000\",Ann,\"Ann; Bob = 1,50\"")
-    == "2: '1,50' has a decimal comma, but an earlier amount has a thousands comma"
-  expect problem(header + "Tea,3,Ann,\"Ann; Bob = 1,50\"\nVilla,\"2,000\",Ann,")
-    == "3: '2,000' has a thousands comma, but an earlier amount has a decimal comma"
-  expect problem(header + "Villa,\"2,000\",Ann,\"Ann; Bob x1,50\"") == "accepted"
-}
-
-test "exact amounts that don't fit their bill are refused, with the difference" {
-  short = "less than the bill, and nobody takes the rest"
-  (sharers, difference) = each(
-    ("Ann = £20; Bob = £26.25", "£3.75 {short}"),
-    ("Ann = 49.99; Bob x0", "£0.01 {short}"),
-    ("everyone; Ann = 20; Bob = 20", "£10.00 {short}"),
-    ("Ann; Bob = 50.01", "£0.01 more than the bill"),
-    ("everyone; Bob = 1050", "£1,000.00 more than the bill"),
-  )
-  expect problem(header + "Dinner,£50,Ann,{sharers}\nTea,1,Bob,")
-    == "2: the exact amounts are {difference}"
-}
-
-test "a bill that can't be split is refused ahead of a later mistake" {
-  rows = "Dinner,50,Ann,{each("Bob = 1", "Bob x0", "everyone; Bob = 51")}\nTea,lots,Bob,"
-  expect read(header + rows) fails Problem { line: 2, .. }
-  expect read(
-    header + "Dinner,50,Ann,all; Ann = 1\nTea,lots,Bob,",
-    read_guest_list("Ann"),
-  ) fails Problem { line: 2, .. }
-}
-
-test "exact amounts aren't counted toward the total, and can't overflow" {
-  most = "92233720368547758.07"
-  expect charges("Moon,{most},Ann,Ann; Bob = {most}") == ["Ann 0", "Bob {Int.max_value()}"]
-  expect problem(header + "Tea,0,Ann,Ann = {most}; Bob = {most}")
-    == "2: the exact amounts are 184,467,440,737,095,516.14 more than the bill"
-}
-
-fn chars_with(property: Str) -> List<Char> {
-  ranges = unicode.property_ranges(property) else panic("Unicode has that property")
-  var chars = List<Char>()
-  for range in ranges.chunks(2) {
-    for code in range[0]..=range[1] {
-      chars.push(Char.of(u32(code)) else panic("it's no surrogate"))
-    }
-  }
-
-  chars
-}
-
-test "a row's mistakes are reported in order: its width, its headings, its currency, its bill" {
-  (row, message) = each(
-    ("Tea,lots,Ann,Bob,JPY,Cy,Dev", "a row has a different number of cells than the header"),
-    ("Tea,lots,Ann,Bob,JPY,Cy", "there's no heading over 'Cy';"),
-    ("Tea,lots,Ann,Bob,JPY,", "this bill is in 'JPY', but an earlier one is in 'GBP'"),
-    ("Tea,lots,Ann,Bob,GBP,", "'lots' isn't an amount such as 12.50"),
-  )
-  expect problem("what,amount,paid by,shared by,currency,\nTea,3,Ann,Bob,GBP,\n{row}")
-    .starts_with("3: {message}")
 }
