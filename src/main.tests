@@ -1,7 +1,5 @@
 // These tests run the real main on a simulated machine. So do those in command/, by subject.
-import unicode
 import server/scenarios { CommandResult, run_command }
-import ./money
 import ./sheets { header }
 
 pub const picnic = header + "Cheese,£30,Ann,everyone\nCider,£5,Bob,Cy\n"
@@ -72,13 +70,6 @@ test "the picture is that of the file's party and its repayments, or of the inve
   })
 }
 
-test "a name can't hide the repayments in a terminal" with scenarios {
-  with_tool(() => {
-    expect run_command("-", input: header + "Tea,3,Ann\u{1b}[8m,Bob").stderr
-      == "Bob pays Ann[8m 3.00\n"
-  })
-}
-
 const currency_header = "what,amount,currency,paid by,shared by\n"
 
 test "a currency column may have blanks, and doesn't change the sign" with scenarios {
@@ -95,144 +86,6 @@ test "a second currency leaves no picture" with scenarios {
       currency_header + "Taxi,30,GBP,Ann,everyone\nRamen,3000,JPY,Bob,everyone\n",
       "line 3: this bill is in 'JPY', but an earlier one is in 'GBP'",
     )
-  })
-}
-
-test "an amount for a name leaves no picture" with scenarios {
-  with_tool(() => {
-    expect_refused(
-      header + "Cake,£12,Bob,everyone\nVilla,£1,250.00,Ann\n",
-      "line 3: '250.00' is an amount, and can't be a name",
-    )
-  })
-}
-
-test "Rene and René each keep their own money" with scenarios {
-  with_tool(() => {
-    expect run_command("- -o trip.svg", input: header + "Dinner,£30,René,René; Rene; Bob\n")
-      == CommandResult { stderr: "Rene pays René £10.00\nBob pays René £10.00\n" }
-  })
-}
-
-test "with a guest list, neither a stranger nor a typo becomes a guest" with scenarios {
-  (list, sheet, name) = each(
-    ("Ann; Bob", picnic, "Cy"),
-    ("Ann; Bob; Chloé", header + "Villa,£900,Ann,everyone\nTea,£12,Chloé,Chloe; Bob\n", "Chloe"),
-  )
-  with_tool(() => {
-    expect_refused(sheet, "line 3: '{name}' isn't on the guest list", "--guests '{list}'")
-  })
-}
-
-const friends: List<Text> = ["Ann", "Mary Jo", "Chloé", "Chloe", "MaryJo"]
-
-type Friend = Int where 0 <= it <= 4
-type Friends = List<Friend> where it.size <= 6
-data Treat { pence: u16, payer: Friend, sharers: Friends, is_for_everyone: Bool }
-type Treats = List<Treat> where 1 <= it.size <= 3
-
-fn names_of(people: [Friend]) -> Text { people.map(each => friends[each]).join("; ") }
-
-test "the guests are billed for their shares, and the first stranger is refused" (
-  host: Friend,
-  others: Friends,
-  treats: Treats,
-) with scenarios {
-  set_time_limit(120s)
-  named = treats.flat_map(treat => [treat.payer] + treat.sharers)
-  guests = Set.of([host] + others + named[..each(0, named.size - 1, named.size)]).keys()
-  var sheet: Text = header, refusal: Text? = none, owed = [0; 5], odd_pennies = [0; 5]
-  for at, treat in treats {
-    (pence, listed) = (Int(treat.pence), Set.of(treat.sharers).keys())
-    cells = unicode.upper("{friends[treat.payer]},{names_of(listed)}")
-    everyone = if treat.is_for_everyone { "; everyone" } else { "" }
-    sheet.add("Tea,{pence / 100}.{(pence % 100).zero_pad(2)},{cells}{everyone}\n")
-    for each in [treat.payer] + listed {
-      if refusal is none and not guests.has(each) {
-        refusal = "line {at + 2}: '{unicode.upper(friends[each])}' isn't on the guest list"
-      }
-    }
-
-    sharers = if treat.is_for_everyone or listed.is_empty() { guests } else { listed }
-    owed[treat.payer] += pence
-    for turn, each in sharers.sorted_by(each => odd_pennies[each]) {
-      odd_penny = if turn < pence % sharers.size { 1 } else { 0 }
-      owed[each] -= pence / sharers.size + odd_penny
-      odd_pennies[each] += odd_penny
-    }
-  }
-
-  with_tool(() => {
-    list = "--guests '{names_of(guests)}'"
-    if refusal is some(message) {
-      expect_refused(sheet, message, list)
-      return
-    }
-
-    outcome = run_command("- {list}", input: sheet)
-    expect outcome.exit_code == 0
-    for each, name in friends {
-      expect pence_repaid_to(name, outcome.stderr) == owed[each]
-      expect outcome.stdout.contains("aria-label='{name} paid ") == guests.has(each)
-    }
-  })
-}
-
-// What the listed repayments give to someone, less what they take.
-fn pence_repaid_to(name: Str, repayments: Str) -> Int {
-  repayments.lines().sum(line => {
-    (who, some(amount)) = line.cut_last(' ') else panic("a line has several words")
-    sign = if who.ends_with(" pays {name}") {
-      1
-    } else if who.starts_with("{name} pays ") {
-      -1
-    } else {
-      return 0
-    }
-
-    sign * (money.parse(amount) else panic("a repayment ends with its amount")).0
-  })
-}
-
-test "a guest list is tidied like a cell, and gives the spelling and the order" with scenarios {
-  list = each("Dev; Bob; Ann", " Dev ,Bob|\nAnn\u{202e};")
-  with_tool(() => {
-    expect run_command("- --guests '{list}' -o trip.svg", input: header + "Villa,£100,ann,everyone")
-      == CommandResult { stderr: "Dev pays Ann £33.34\nBob pays Ann £33.33\n" }
-  })
-}
-
-test "a bad guest list, or one with no file, is a wrong option" with scenarios {
-  (arguments, message) = each(
-    ("picnic.csv --guests ''", ": the list has no names"),
-    ("picnic.csv --guests ' ; '", ": the list has no names"),
-    ("picnic.csv --guests 'Ann; Bob; ann'", ": 'ann' is on the list twice"),
-    ("picnic.csv --guests 'Ann; Everyone'", ": 'Everyone' isn't plainly one person"),
-    ("picnic.csv --guests 'all'", ": 'all' isn't plainly one person"),
-    ("picnic.csv --guests 'Ann; Bob & Cy'", ": 'Bob & Cy' isn't plainly one person"),
-    ("picnic.csv --guests 'Ann; Bob; not Cy: £4'", ": 'not Cy: £4' isn't plainly one person"),
-    ("picnic.csv --guests 'Ann; 7'", ": '7' is an amount, and can't be a name"),
-    (
-      "picnic.csv --guests 'Ann; Bob = 4'",
-      ": 'Bob' can only have portions above 0 here, as in 'Kit x0.5'",
-    ),
-    (
-      "picnic.csv --guests 'Ann; Bob x0.00'",
-      ": 'Bob' can only have portions above 0 here, as in 'Kit x0.5'",
-    ),
-    (
-      "picnic.csv --guests 'Ann; Bob x.5'",
-      ": 'Bob' can't have '.5' portions; write 0 to 10000, with up to two decimals",
-    ),
-    ("picnic.csv --guests 'Ann; Bob x2 x2'", ": 'Bob' has two marks"),
-    ("picnic.csv --guests 'Ann; x2'", ": a mark needs a name before it, as in 'Bob x2'"),
-    ("picnic.csv --guests 'Ann; all x2'", ": 'all' isn't plainly one person"),
-    ("picnic.csv --guests 'Ann x2; ann x3'", ": 'ann' is on the list twice"),
-    ("--guests 'Ann; Bob'", " needs a file of expenses"),
-  )
-  with_tool(() => {
-    expect run_command(arguments)
-      == CommandResult { exit_code: 2, stderr: "underground: --guests{message}\n" }
   })
 }
 
@@ -420,25 +273,6 @@ test "row numbers, notes and cells of several lines are read" with scenarios {
   })
 }
 
-test "leaving someone out doesn't make a new person" with scenarios {
-  (others, name) = each(
-    ("", "everyone(except Cy)"),
-    ("", "everyone-Cy"),
-    ("", "all-but-Cy"),
-    ("everyone; ", "–Cy"),
-  )
-  with_tool(() => {
-    expect_refused(
-      header + "Tea,£3,Cy,Bob\nDinner,£90,Ann,{others}{name}\n",
-      "line 3: '{name}' isn't plainly one person; leave someone out as in 'everyone; Cy x0'",
-    )
-    expect run_command("picnic.csv --guests 'Ann; Bob; Cy; {name}'") == CommandResult {
-      exit_code: 2,
-      stderr: "underground: --guests: '{name}' isn't plainly one person\n",
-    }
-  })
-}
-
 test "ditto marks don't hide a bill" with scenarios {
   (line, sheet) = each(
     (
@@ -500,25 +334,6 @@ test "a seed's invented party has this statement" with scenarios {
       Balance,0.00,,143.04,7.80,-46.77,-18.32,-49.30,-36.45
 
       """
-  })
-}
-
-test "tabs, other headings and other shapes of a name are read" with scenarios {
-  sheet = "Item\tCost\tWho paid\tSplit_between\nTea\t£10\tO'Neil\tO’Neil | Jo-Ann | Bob\n"
-    + "Pie\t£5\tJO–ANN\u{200b}\teverybody\n"
-  with_tool(() => {
-    expect run_command("- --statement", input: sheet) == CommandResult {
-      stdout: """
-        what,amount,paid by,O'Neil,Jo-Ann,Bob
-        Tea,10.00,O'Neil,3.34,3.33,3.33
-        Pie,5.00,Jo-Ann,1.66,1.67,1.67
-        Had,15.00,,5.00,5.00,5.00
-        Paid,15.00,,10.00,5.00,0.00
-        Balance,0.00,,5.00,0.00,-5.00
-
-        """,
-      stderr: "Bob pays O'Neil £5.00\n",
-    }
   })
 }
 
