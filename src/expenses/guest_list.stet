@@ -17,6 +17,7 @@ pub fn read_guest_list(text: Str) -> Guests {
   if listings.is_empty() { fail BadGuestList { message: "the list has no names" } }
   var guests = Guests.new()
   for at, listing in listings {
+    // The guests are the listings so far, each with the portions that the list gives them.
     invariant guests.names == names_in(text)[..at] and not guests.is_closed
     invariant every person in 0..at { listings[person].is_usually(guests.usual_stake(person)) }
     invariant every person, _ in guests.usual_portions { person < at }
